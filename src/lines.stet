@@ -1,0 +1,30 @@
+// The syntax that the rules file and the counts file share: one `key: value` on each line.
+import printf
+import unicode
+
+pub data Line { number: Int, key: Text, value: Text }
+
+// Something wrong with a file. It has no line if it's about the file as a whole.
+pub data Problem { line: Int?, message: Text }
+
+pub fn Line.problem(self, message: Str) -> Problem { Problem { line: @number, message } }
+
+// Leaves out blank lines and comments. The lines' text ends up on a terminal, so control
+// characters are replaced here.
+pub fn split(text: Str) -> List<Line> {
+  var found = List<Line>()
+  for index, raw in text.trim_prefix("\u{feff}").lines() {
+    tidy = printf.replace_control_chars(unicode.words(raw).join(" "))
+    if tidy.is_empty() or tidy.starts_with("#") { continue }
+
+    number = index + 1
+    (key, some(value)) = tidy.cut(':')
+      else fail Problem { line: number, message: "expected a name, a colon and a value" }
+    found.push(Line { number, key: key.trim(), value: value.trim() })
+  }
+
+  found
+}
+
+// Names match whatever their case.
+pub fn name_key(name: Str) -> Text { unicode.name_key(name) }

@@ -1,0 +1,31 @@
+// The command line, the files and the exit codes. The other modules use no ports.
+import cli
+import io
+import system
+import ./lines { Problem }
+import ./rules_file
+
+// Reconciles a polling place's ballot counts.
+data Options { rules: cli.File }
+
+Options is cli.Cli { rules as "RULES" }
+
+type BadInput { message: Text }
+
+// Reads a file and parses it. A failure names the file, and the line if there is one.
+fn load<T: Owned>(file: cli.File, parse: fn(Str) -> T fails Problem) -> T {
+  text = io.read_text(file.path()) catch e { fail BadInput { message: "{e.unquoted()}" } }
+  parse(text) catch problem {
+    place = if problem.line is some(line) { "{file.text()}, line {line}" } else { "{file.text()}" }
+    fail BadInput { message: "{place}: {problem.message}" }
+  }
+}
+
+fn main() -> u8 {
+  options = cli.read<Options>("closing") catch e { return cli.report(e) }
+  _ = load(options.rules, text => rules_file.parse(text)) catch e {
+    return io.report(2, "closing: {system.unquoted_line(e.message)}")
+  }
+
+  0
+}

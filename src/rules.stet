@@ -1,0 +1,28 @@
+// What the election office supplies: the figures that each ballot style has, and the equations
+// that they have to satisfy.
+import ./lines
+
+// A position in `Rules.figures`.
+pub type FigureId = Size
+
+pub type Kind =
+  | pile      // paper ballots that are counted by hand
+  | total     // a number that's read from a record or a machine
+  | incident  // the ballots in the day's notes of one kind
+
+pub data Figure { kind: Kind, name: Text, label: Text }
+
+pub type Sign = plus | minus
+pub data Term { sign: Sign, figure: FigureId }
+pub data Equation { label: Text, left: List<Term>, right: List<Term> }
+
+pub data Rules { figures: List<Figure> = [], equations: List<Equation> = [] }
+
+pub fn Rules.find_figure(self, name: Str) -> FigureId? {
+  key = lines.name_key(name)
+  @figures.find_where(figure => lines.name_key(figure.name) == key)
+}
+
+pub fn Equation.has_figure(self, figure: FigureId) -> Bool {
+  @left.any(term => term.figure == figure) or @right.any(term => term.figure == figure)
+}
