@@ -2,13 +2,14 @@
 import cli
 import io
 import system
+import ./counts_file
 import ./lines { Problem }
 import ./rules_file
 
 // Reconciles a polling place's ballot counts.
-data Options { rules: cli.File }
+data Options { rules: cli.File, counts: cli.File }
 
-Options is cli.Cli { rules as "RULES" }
+Options is cli.Cli { rules as "RULES", counts as "COUNTS" }
 
 type BadInput { message: Text }
 
@@ -21,9 +22,14 @@ fn load<T: Owned>(file: cli.File, parse: fn(Str) -> T fails Problem) -> T {
   }
 }
 
+fn run(options: Options) {
+  office = load(options.rules, text => rules_file.parse(text))
+  _ = load(options.counts, text => counts_file.parse(office, text))
+}
+
 fn main() -> u8 {
   options = cli.read<Options>("closing") catch e { return cli.report(e) }
-  _ = load(options.rules, text => rules_file.parse(text)) catch e {
+  run(options) catch e {
     return io.report(2, "closing: {system.unquoted_line(e.message)}")
   }
 

@@ -23,6 +23,11 @@ pub fn Rules.find_figure(self, name: Str) -> FigureId? {
   @figures.find_where(figure => lines.name_key(figure.name) == key)
 }
 
+pub fn Rules.find_figure_of(self, kind: Kind, name: Str) -> FigureId? {
+  figure = try @find_figure(name)
+  if @figures[figure].kind == kind { figure } else { none }
+}
+
 pub fn Equation.has_figure(self, figure: FigureId) -> Bool {
   @left.any(term => term.figure == figure) or @right.any(term => term.figure == figure)
 }

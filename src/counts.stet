@@ -1,0 +1,26 @@
+// What the poll workers enter: each ballot style's figures, and the day's notes.
+import ./rules { FigureId }
+
+// Far more than any election has, and small enough that sums of counts can't overflow.
+pub const max_count = 999_999_999
+
+pub type Count = Int where 0 <= it <= max_count
+
+// A position in `Counts.styles`.
+pub type StyleId = Size
+
+// `values` has a count for each of the rules' figures. An incident's is the total of this style's
+// notes of that incident.
+pub data Style { name: Text, values: List<Count> }
+
+// A note has no style if nobody knows which it was, as when a ballot jams inside the scanner.
+pub data Note { incident: FigureId, ballots: Count, style: StyleId?, text: Text }
+
+pub data Counts {
+  place: Text? = none,
+  styles: List<Style> = [],
+  notes: List<Note> = [],
+  remarks: List<Text> = [],
+}
+
+pub fn parse_count(text: Str) -> Count? { Count.of(try text.parse_digits(10)) }

@@ -1,0 +1,126 @@
+// Reads the poll workers' counts file. README.md describes the format.
+import ./counts { Count, Counts, Note, Style, StyleId, max_count, parse_count }
+import ./lines { Line, Problem }
+import ./rules { Rules }
+
+// A style whose figures are still being read.
+data Draft { heading: Line, entered: List<Count?> }
+
+pub fn parse(office: Rules, text: Str) -> Counts {
+  // With no styles, there would be nothing to be out of balance.
+  claim if succeeds { not result.styles.is_empty() }
+
+  var found = Counts {}, drafts = List<Draft>(), style_ids = Map<Text, StyleId>()
+  var note_lines = List<Line>()
+  for line in lines.split(text) {
+    match lines.name_key(line.key) {
+      "place" => {
+        if found.place is not none { fail line.problem("the place is entered twice") }
+        found.place = line.value
+      }
+      "style" => {
+        style_ids[new_style_key(style_ids, line)] = drafts.size
+        drafts.push(Draft {
+          heading: line,
+          entered: List<Count?>.filled(office.figures.size, none),
+        })
+      }
+      "note" => note_lines.push(line)
+      "remark" => found.remarks.push(line.value)
+      else => enter_figure(office, edit drafts, line)
+    }
+  }
+
+  for draft in drafts { found.styles.push(finish_style(office, draft)) }
+
+  // These come last, since a note may name a style that's further down.
+  for line in note_lines {
+    add_note(edit found, line, parse_note(office, style_ids, line))
+  }
+
+  if found.styles.is_empty() {
+    fail Problem { line: none, message: "there are no ballot styles" }
+  }
+
+  found
+}
+
+fn new_style_key(style_ids: Map<Text, StyleId>, line: Line) -> Text {
+  key = lines.name_key(line.value)
+  if key.is_empty() { fail line.problem("a style needs a name") }
+  if line.value.has(':') { fail line.problem("a style's name can't contain a colon") }
+  if style_ids.has(key) { fail line.problem("style {line.value} is entered twice") }
+  key
+}
+
+fn enter_figure(office: Rules, edit drafts: [Draft], line: Line) {
+  figure = office.find_figure(line.key)
+    else fail line.problem("the rules have no pile or total named '{line.key}'")
+  if office.figures[figure].kind is :incident {
+    fail line.problem("'{line.key}' is an incident, so write 'note: 1 {line.key} in STYLE'")
+  }
+
+  if drafts.is_empty() {
+    fail line.problem("'{line.key}' needs a 'style:' line above it")
+  }
+
+  edit draft = drafts[drafts.size - 1]
+  if draft.entered[figure] is not none {
+    fail line.problem("'{line.key}' is entered twice for style {draft.heading.value}")
+  }
+
+  draft.entered[figure] = parse_count(line.value)
+    else fail line.problem("'{line.key}' needs a count in digits alone, from 0 to {max_count}")
+}
+
+fn finish_style(office: Rules, draft: Draft) -> Style {
+  var style = Style { name: draft.heading.value, values: [] }
+  for id, figure in office.figures {
+    if draft.entered[id] is some(value) {
+      style.values.push(value)
+    } else if figure.kind is :incident {
+      style.values.push(0)
+    } else {
+      fail draft.heading.problem("style {style.name} has no count for '{figure.name}'")
+    }
+  }
+
+  style
+}
+
+// Reads a note such as "2 spoil in 101: marked in pencil". The style and the text are optional.
+fn parse_note(office: Rules, style_ids: Map<Text, StyleId>, line: Line) -> Note {
+  (summary, details) = line.value.cut(':')
+  text = (details else "").trim()
+  words = summary.words().list()
+  malformed = line.problem("write a note as 'note: BALLOTS INCIDENT in STYLE: what happened'")
+  [number, name, ..] = words else fail malformed
+  ballots = parse_count(number) else fail malformed
+  incident = office.find_figure_of(:incident, name)
+    else fail line.problem("the rules have no incident named '{name}'; use 'remark:' for others")
+
+  if words.size == 2 {
+    // Otherwise one style's note could close a gap in another.
+    if office.equations.any(equation => equation.has_figure(incident)) {
+      fail line.problem("'{name}' is part of an equation, so write '{number} {name} in STYLE'")
+    }
+
+    return Note { incident, ballots, style: none, text }
+  }
+
+  if words.size == 3 or not words[2].equals_no_case_ascii("in") { fail malformed }
+  style_name = words[3..].join(" ")
+  style = style_ids.get(lines.name_key(style_name))
+    else fail line.problem("there's no style named '{style_name}'")
+  Note { incident, ballots, style, text }
+}
+
+fn add_note(edit found: Counts, line: Line, take note: Note) {
+  if note.style is some(style) {
+    edit total = found.styles[style].values[note.incident]
+    total = Count.of(total + note.ballots)
+      else fail line.problem("these notes add up to more than {max_count} ballots")
+  }
+
+  found.notes.push(note)
+}

@@ -1,0 +1,83 @@
+import ./rules_file
+
+const office_text = """
+  total given: Given
+  pile voted: Voted
+  incident fled: Left with a ballot
+  incident jam: Jammed
+  equation Supply: given = voted + fled
+  """
+
+const style_a = "style: A\ngiven: 5\nvoted: 4\n"
+
+fn read(text: Str) -> Counts { parse(rules_file.parse(office_text), text) }
+
+fn refusal(text: Str) -> Text {
+  _ = read(text) catch problem { return "{problem.line else 0}: {problem.message}" }
+  "accepted"
+}
+
+test "each style keeps its counts, in whatever order they come" (a: Count, b: Count, c: Count) {
+  expect read("style: A\ngiven: {a}\nvoted: {b}\nStyle: B 2\nVOTED: {c}\ngiven: {a}").styles
+    == [Style { name: "A", values: [a, b, 0, 0] }, Style { name: "B 2", values: [a, c, 0, 0] }]
+}
+
+test "a note counts toward the style that it names, wherever it stands" {
+  found = read("""
+    note: 2 fled in ward b: at 10:40
+    {style_a}
+    note: 3 jam
+    style: Ward B
+    given: 0
+    voted: 0
+    note: 1 fled in Ward B
+    remark: rain
+    place: School
+    """)
+  expect found == Counts {
+    place: "School",
+    styles: [
+      Style { name: "A", values: [5, 4, 0, 0] },
+      Style { name: "Ward B", values: [0, 0, 3, 0] },
+    ],
+    notes: [
+      Note { incident: 2, ballots: 2, style: 1, text: "at 10:40" },
+      Note { incident: 3, ballots: 3, style: none, text: "" },
+      Note { incident: 2, ballots: 1, style: 1, text: "" },
+    ],
+    remarks: ["rain"],
+  }
+}
+
+test "a count that's missing, mistyped or repeated is refused" {
+  expect refusal("style: A\ngiven: 5") == "1: style A has no count for 'voted'"
+  expect refusal("{style_a}style: B\nvoted: 5") == "4: style B has no count for 'given'"
+  expect refusal("{style_a}voted: 4") == "4: 'voted' is entered twice for style A"
+  expect refusal("{style_a}votes: 4") == "4: the rules have no pile or total named 'votes'"
+  expect refusal("voted: 4") == "1: 'voted' needs a 'style:' line above it"
+  value = each("", "-1", "+1", "1.0", "1O", "1 2", "1,200", "1000000000", "99999999999999999999")
+  expect refusal("style: A\nvoted: {value}")
+    == "2: 'voted' needs a count in digits alone, from 0 to 999999999"
+}
+
+test "a bad heading is refused" {
+  expect refusal("place: School") == "0: there are no ballot styles"
+  expect refusal("place: School\nplace: Hall") == "2: the place is entered twice"
+  expect refusal("{style_a}style: a") == "4: style a is entered twice"
+  expect refusal("style:") == "1: a style needs a name"
+  expect refusal("style: A: north") == "1: a style's name can't contain a colon"
+}
+
+test "a bad note is refused" {
+  note = each("", "jam", "one jam", "1 jam in", "1 jam at noon")
+  expect refusal("{style_a}note: {note}")
+    == "4: write a note as 'note: BALLOTS INCIDENT in STYLE: what happened'"
+  expect refusal("{style_a}note: 1 voted")
+    == "4: the rules have no incident named 'voted'; use 'remark:' for others"
+  expect refusal("{style_a}note: 1 jam in B") == "4: there's no style named 'B'"
+  expect refusal("{style_a}note: 1 fled")
+    == "4: 'fled' is part of an equation, so write '1 fled in STYLE'"
+  expect refusal("{style_a}fled: 1") == "4: 'fled' is an incident, so write 'note: 1 fled in STYLE'"
+  expect refusal("{style_a}note: 999999999 jam in A\nnote: 1 jam in A")
+    == "5: these notes add up to more than 999999999 ballots"
+}
