@@ -1,0 +1,56 @@
+// Applies the equations. Each style is balanced by itself, and no figure is ever added up across
+// styles.
+import ./counts { Count, Counts, Style, StyleId }
+import ./rules { Equation, Rules, Term }
+
+// What a side of an equation comes to, if each figure has the given value.
+pub spec fn exact_side(terms: [Term], values: [Count]) -> Int {
+  terms.sum(term => match term.sign {
+    :plus => Int(values.get(term.figure) else 0)
+    :minus => -Int(values.get(term.figure) else 0)
+  })
+}
+
+pub spec fn holds(equation: Equation, style: Style) -> Bool {
+  exact_side(equation.left, style.values) == exact_side(equation.right, style.values)
+}
+
+pub fn side_total(terms: [Term], values: [Count]) -> Int {
+  claim result == exact_side(terms, values)
+
+  var total = 0
+  for term in terms {
+    if term.sign is :plus { total += values[term.figure] } else { total -= values[term.figure] }
+  }
+
+  total
+}
+
+// How much larger the left side is than the right.
+pub fn gap(equation: Equation, style: Style) -> Int {
+  claim result == exact_side(equation.left, style.values) - exact_side(equation.right, style.values)
+
+  side_total(equation.left, style.values) - side_total(equation.right, style.values)
+}
+
+pub fn is_balanced(office: Rules, style: Style) -> Bool {
+  claim result == every equation in office.equations { holds(equation, style) }
+
+  office.equations.all(equation => gap(equation, style) == 0)
+}
+
+pub fn unbalanced_styles(office: Rules, entered: Counts) -> List<StyleId> {
+  // Whatever the other styles hold, a style with a gap is reported, and no other is.
+  claim every id, style in entered.styles {
+    result.has(id) == any equation in office.equations { not holds(equation, style) }
+  }
+
+  claim every id in result { id < entered.styles.size }
+
+  var found = List<StyleId>()
+  for id, style in entered.styles {
+    if not is_balanced(office, style) { found.push(id) }
+  }
+
+  found
+}
