@@ -28,7 +28,7 @@ voted: 38
 emergency: 4
 provisional: 0
 spoiled: 0
-unused: 57
+unused: 59
 
 note: 3 spoil in 101
 note: 1 spoil in 102: marked two candidates

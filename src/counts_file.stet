@@ -101,7 +101,7 @@ fn parse_note(office: Rules, style_ids: Map<Text, StyleId>, line: Line) -> Note 
 
   if words.size == 2 {
     // Otherwise one style's note could close a gap in another.
-    if office.equations.any(equation => equation.has_figure(incident)) {
+    if office.is_in_an_equation(incident) {
       fail line.problem("'{name}' is part of an equation, so write '{number} {name} in STYLE'")
     }
 

@@ -2,14 +2,21 @@
 import cli
 import io
 import system
+import ./balance
 import ./counts_file
 import ./lines { Problem }
 import ./rules_file
+import ./sheet
 
 // Reconciles a polling place's ballot counts.
 data Options { rules: cli.File, counts: cli.File }
 
 Options is cli.Cli { rules as "RULES", counts as "COUNTS" }
+
+const exit_ok: u8 = 0
+const exit_not_balanced: u8 = 1
+const exit_bad_input: u8 = 2
+const exit_output_lost: u8 = 3
 
 type BadInput { message: Text }
 
@@ -22,16 +29,19 @@ fn load<T: Owned>(file: cli.File, parse: fn(Str) -> T fails Problem) -> T {
   }
 }
 
-fn run(options: Options) {
+fn print_sheet(options: Options) -> u8 {
   office = load(options.rules, text => rules_file.parse(text))
-  _ = load(options.counts, text => counts_file.parse(office, text))
+  entered = load(options.counts, text => counts_file.parse(office, text))
+  io.write_stdout(sheet.render(office, entered))
+  if balance.unbalanced_styles(office, entered).is_empty() { exit_ok } else { exit_not_balanced }
 }
 
 fn main() -> u8 {
   options = cli.read<Options>("closing") catch e { return cli.report(e) }
-  run(options) catch e {
-    return io.report(2, "closing: {system.unquoted_line(e.message)}")
+  print_sheet(options) catch failure {
+    match failure {
+      BadInput(bad) => io.report(exit_bad_input, "closing: {system.unquoted_line(bad.message)}")
+      io.Error(e) => io.report(exit_output_lost, "closing: the output is incomplete: {e}")
+    }
   }
-
-  0
 }

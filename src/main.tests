@@ -1,7 +1,7 @@
 // These tests run the real main on a simulated machine.
-import server/scenarios { CommandResult, run_command, write_file }
+import server/scenarios { CommandResult, run_command, start_command, write_file }
+import ./helpers { example_rules, style_text }
 
-const example_rules: Str = embed "../examples/rules.txt"
 const example_counts: Str = embed "../examples/counts.txt"
 
 fn with_tool(scene: fn()) {
@@ -19,12 +19,29 @@ fn refused(message: Str) -> CommandResult {
 
 test "a problem is reported with its file and line" with scenarios {
   with_tool(() => {
-    expect run_command("rules counts") == CommandResult {}
     expect run_command("absent counts") == refused("absent: no such file or folder")
     write_file("bad", "\npile voted")
     expect run_command("bad counts") == refused("bad, line 2: expected a name, a colon and a value")
     write_file("bad", "")
     expect run_command("bad counts") == refused("bad: there are no equations")
     expect run_command("rules bad") == refused("bad: there are no ballot styles")
+  })
+}
+
+test "the exit code says whether the sheet balances" with scenarios {
+  with_tool(() => {
+    expect run_command("rules counts").exit_code == 1
+    write_file("even", style_text("A") + style_text("B"))
+    expect run_command("rules even").exit_code == 0
+    write_file("canceling", style_text("A", voted: 61) + style_text("B", voted: 59))
+    expect run_command("rules canceling").exit_code == 1
+  })
+}
+
+test "a sheet that couldn't be printed is reported" with scenarios {
+  with_tool(() => {
+    process = start_command("rules counts")
+    process.close_output()
+    expect process.wait_for_exit(1m) == 3
   })
 }

@@ -28,6 +28,10 @@ pub fn Rules.find_figure_of(self, kind: Kind, name: Str) -> FigureId? {
   if @figures[figure].kind == kind { figure } else { none }
 }
 
+pub fn Rules.is_in_an_equation(self, figure: FigureId) -> Bool {
+  @equations.any(equation => equation.has_figure(figure))
+}
+
 pub fn Equation.has_figure(self, figure: FigureId) -> Bool {
   @left.any(term => term.figure == figure) or @right.any(term => term.figure == figure)
 }

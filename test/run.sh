@@ -19,7 +19,8 @@ expect_text() {
   grep -qF -- "$2" "$1" || { echo "expected '$2' in $1, but got: $(cat "$1")"; exit 1; }
 }
 
-expect_exit 0 "$PROGRAM" "$examples/rules.txt" "$examples/counts.txt"
+expect_exit 1 "$PROGRAM" "$examples/rules.txt" "$examples/counts.txt"
+expect_text out 'RESULT: NOT BALANCED'
 
 expect_exit 2 "$PROGRAM" "$examples/rules.txt" missing
 expect_text err 'no such file or folder'
