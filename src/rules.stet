@@ -1,5 +1,6 @@
-// What the election office supplies: the figures that each ballot style has, and the equations
-// that they have to satisfy.
+// What the election office supplies: the figures that each ballot style has, the equations
+// that they have to satisfy, and the mistakes that are known to upset them.
+import ./counts { Count }
 import ./lines
 
 // A position in `Rules.figures`.
@@ -16,7 +17,30 @@ pub type Sign = plus | minus
 pub data Term { sign: Sign, figure: FigureId }
 pub data Equation { label: Text, left: List<Term>, right: List<Term> }
 
-pub data Rules { figures: List<Figure> = [], equations: List<Equation> = [] }
+// How many ballots one occurrence of a mistake can involve.
+pub type Amount =
+  | exactly(Count)
+  | all_of(FigureId)  // as many as were entered for that figure
+
+// `errors` lists the figures that the mistake leaves too high (plus) or too low (minus) in the
+// style where it happened. If it involves a second style, `other_errors` does the same for that
+// one.
+pub data Mistake {
+  label: Text,
+  errors: List<Term> = [],
+  other_errors: List<Term> = [],
+  amounts: List<Amount> = [],
+  incident: FigureId? = none,    // a note of this makes the mistake likelier
+  recount: List<FigureId> = [],  // piles to recount besides those that it leaves wrong
+}
+
+pub fn Mistake.has_two_styles(self) -> Bool { not @other_errors.is_empty() }
+
+pub data Rules {
+  figures: List<Figure> = [],
+  equations: List<Equation> = [],
+  mistakes: List<Mistake> = [],
+}
 
 pub fn Rules.find_figure(self, name: Str) -> FigureId? {
   key = lines.name_key(name)

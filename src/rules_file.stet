@@ -1,7 +1,8 @@
 // Reads the election office's rules file. README.md describes the format.
 import unicode
+import ./counts { max_count, parse_count }
 import ./lines { Line, Problem }
-import ./rules { Equation, Figure, FigureId, Kind, Rules, Term }
+import ./rules { Amount, Equation, Figure, FigureId, Kind, Mistake, Rules, Sign, Term }
 
 // A figure's name is a key in the counts file, so it can't be one of that file's own keys.
 const reserved_names: List<Text> = ["place", "style", "note", "remark"]
@@ -10,17 +11,23 @@ pub fn parse(text: Str) -> Rules {
   // With no equations, any counts at all would balance.
   claim if succeeds { not result.equations.is_empty() }
 
-  var found = Rules {}
-  for line in lines.split(text) {
-    (first_word, rest) = line.key.cut(' ')
-    keyword = lines.name_key(first_word)
-    name = rest else ""
+  all_lines = lines.split(text)
+  var found = Rules {}, at = 0
+  while at < all_lines.size {
+    line = all_lines[at]
+    at += 1
+    (keyword, name) = split_key(line)
     if Kind.from_name(keyword) is some(kind) {
       found.figures.push(parse_figure(found, line, kind, name))
     } else if keyword == "equation" {
       found.equations.push(parse_equation(found, line, name))
+    } else if keyword == "mistake" {
+      rest = all_lines[at..]
+      detail_count = rest.find_where(next => is_declaration(next)) else rest.size
+      found.mistakes.push(parse_mistake(found, line, name, rest[..detail_count]))
+      at += detail_count
     } else {
-      fail line.problem("expected pile, total, incident or equation, not '{line.key}'")
+      fail line.problem("expected pile, total, incident, equation or mistake, not '{line.key}'")
     }
   }
 
@@ -29,6 +36,17 @@ pub fn parse(text: Str) -> Rules {
   }
 
   found
+}
+
+// Splits a key such as "pile voted" into its keyword and its name.
+fn split_key(line: Line) -> (Text, Text) {
+  (keyword, name) = line.key.cut(' ')
+  (lines.name_key(keyword), name else "")
+}
+
+fn is_declaration(line: Line) -> Bool {
+  (keyword, _) = split_key(line)
+  Kind.from_name(keyword) is not none or keyword is "equation" | "mistake"
 }
 
 fn parse_figure(known: Rules, line: Line, kind: Kind, name: Str) -> Figure {
@@ -67,12 +85,76 @@ fn parse_side(known: Rules, line: Line, text: Str) -> List<Term> {
   var terms = List<Term>()
   for added in text.split('+') {
     for position, name in added.split('-').list() {
-      sign: rules.Sign = if position == 0 { :plus } else { :minus }
+      sign: Sign = if position == 0 { :plus } else { :minus }
       terms.push(Term { sign, figure: parse_name(known, line, name) })
     }
   }
 
   terms
+}
+
+fn parse_mistake(known: Rules, heading: Line, name: Str, details: [Line]) -> Mistake {
+  if not name.is_empty() or heading.value.is_empty() {
+    fail heading.problem("write a mistake as 'mistake: what happened'")
+  }
+
+  var mistake = Mistake { label: heading.value }, keys = Set<Text>()
+  for line in details {
+    key = lines.name_key(line.key)
+    if keys.has(key) {
+      fail line.problem("this mistake already has a '{key}:' line")
+    }
+
+    keys.add(key)
+    add_detail(known, edit mistake, line)
+  }
+
+  if mistake.errors.is_empty() {
+    fail heading.problem("a mistake needs a 'too high:' or a 'too low:' line")
+  }
+
+  refuse_repeats(known, heading, mistake.errors)
+  refuse_repeats(known, heading, mistake.other_errors)
+  if mistake.has_two_styles() and mistake.amounts.any(amount => amount is :all_of(_)) {
+    fail heading.problem("a mistake that involves another style can't use 'all'")
+  }
+
+  if mistake.amounts.is_empty() { mistake.amounts.push(:exactly(1)) }
+  mistake
+}
+
+fn add_detail(known: Rules, edit mistake: Mistake, line: Line) {
+  match lines.name_key(line.key) {
+    "too high" => mistake.errors += parse_errors(known, line, :plus)
+    "too low" => mistake.errors += parse_errors(known, line, :minus)
+    "too high in other style" => mistake.other_errors += parse_errors(known, line, :plus)
+    "too low in other style" => mistake.other_errors += parse_errors(known, line, :minus)
+    "ballots" =>
+      mistake.amounts = line.value.split(',').map(text => parse_amount(known, line, text))
+    "fits note" => mistake.incident = parse_name_of(:incident, known, line, line.value)
+    "recount" => {
+      mistake.recount = line.value.split(',').map(name => parse_name_of(:pile, known, line, name))
+    }
+    else => fail line.problem("a mistake can't have a '{line.key}:' line")
+  }
+}
+
+fn parse_errors(known: Rules, line: Line, sign: Sign) -> List<Term> {
+  line.value.split(',').map(name => Term { sign, figure: parse_name(known, line, name) })
+}
+
+fn parse_amount(known: Rules, line: Line, text: Str) -> Amount {
+  if text.trim().strip_prefix("all ") is some(name) {
+    return :all_of(parse_name(known, line, name))
+  }
+
+  if parse_count(text.trim()) is some(count) and count > 0 { return :exactly(count) }
+  fail line.problem("expected numbers from 1 to {max_count} or 'all FIGURE', separated by commas")
+}
+
+fn parse_name_of(kind: Kind, known: Rules, line: Line, text: Str) -> FigureId {
+  known.find_figure_of(kind, text.trim())
+    else fail line.problem("no {kind.name} named '{text.trim()}' is declared above this line")
 }
 
 fn parse_name(known: Rules, line: Line, text: Str) -> FigureId {

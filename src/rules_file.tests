@@ -40,3 +40,52 @@ test "a bad equation is refused" {
   expect refusal("equation A: given = voted\nequation a: given = fled")
     == "5: there's already an equation named 'a'"
 }
+
+test "a mistake takes the lines up to the next declaration" {
+  found = parse("""
+    {figures}
+    mistake: Miscounted
+      too high: voted, given
+      ballots: 2, all voted
+    equation A: given = voted
+    mistake: Misfiled
+      too low: voted
+      Too high in other style: voted
+      too low in other style: fled
+      fits note: fled
+      recount: voted
+    """)
+  expect found.mistakes == [
+    Mistake {
+      label: "Miscounted",
+      errors: [Term { sign: :plus, figure: 1 }, Term { sign: :plus, figure: 0 }],
+      amounts: [:exactly(2), :all_of(1)],
+    },
+    Mistake {
+      label: "Misfiled",
+      errors: [Term { sign: :minus, figure: 1 }],
+      other_errors: [Term { sign: :plus, figure: 1 }, Term { sign: :minus, figure: 2 }],
+      amounts: [:exactly(1)],
+      incident: 2,
+      recount: [1],
+    },
+  ]
+}
+
+test "a bad mistake is refused" {
+  expect refusal(each("mistake:", "mistake a: b"))
+    == "4: write a mistake as 'mistake: what happened'"
+  expect refusal("mistake: M") == "4: a mistake needs a 'too high:' or a 'too low:' line"
+
+  start = "mistake: M\ntoo low: voted\n"
+  expect refusal("{start}too high: voted") == "4: 'voted' is used twice"
+  expect refusal("{start}too low: given") == "6: this mistake already has a 'too low:' line"
+  expect refusal("{start}too big: given") == "6: a mistake can't have a 'too big:' line"
+  expect refusal("{start}recount: given") == "6: no pile named 'given' is declared above this line"
+  expect refusal("{start}fits note: voted")
+    == "6: no incident named 'voted' is declared above this line"
+  expect refusal("{start}too high in other style: voted\nballots: all voted")
+    == "4: a mistake that involves another style can't use 'all'"
+  expect refusal("{start}ballots: {each("", "0", "-1", "1 2", "1,")}")
+    == "6: expected numbers from 1 to 999999999 or 'all FIGURE', separated by commas"
+}
