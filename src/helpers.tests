@@ -34,3 +34,9 @@ pub fn style_text(
 pub fn example_counts(parts: [Text]) -> Counts {
   counts_file.parse(example_office(), parts.join("\n"))
 }
+
+// Finds one of the example's mistakes by some words of its label.
+pub fn mistake_id(words: Str) -> Size {
+  example_office().mistakes.find_where(mistake => mistake.label.contains(words))
+    else panic("the example has that mistake")
+}

@@ -1,6 +1,6 @@
 // What the election office supplies: the figures that each ballot style has, the equations
 // that they have to satisfy, and the mistakes that are known to upset them.
-import ./counts { Count }
+import ./counts { Count, Style }
 import ./lines
 
 // A position in `Rules.figures`.
@@ -21,6 +21,13 @@ pub data Equation { label: Text, left: List<Term>, right: List<Term> }
 pub type Amount =
   | exactly(Count)
   | all_of(FigureId)  // as many as were entered for that figure
+
+pub fn Amount.ballots_in(self, style: Style) -> Count {
+  match self {
+    :exactly(ballots) => ballots
+    :all_of(figure) => style.values[figure]
+  }
+}
 
 // `errors` lists the figures that the mistake leaves too high (plus) or too low (minus) in the
 // style where it happened. If it involves a second style, `other_errors` does the same for that

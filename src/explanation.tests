@@ -1,0 +1,44 @@
+import ./helpers { example_counts, example_office, mistake_id, style_text }
+
+fn guess(words: Str, ballots: Count, style: StyleId = 0, other_style: StyleId? = none) -> Guess {
+  Guess { mistake: mistake_id(words), ballots, style, other_style }
+}
+
+fn accepts(parts: [Text], guesses: [Guess]) -> Bool {
+  is_exact(example_office(), example_counts(parts), guesses)
+}
+
+test "the amount has to be exact" {
+  ballots = each(1, 2, 3)
+  expect accepts([style_text("A", voted: 62)], [guess("box was over", ballots)]) == (ballots == 2)
+}
+
+test "closing one equation while another stays open, or opens, isn't enough" {
+  // This would close Supply, and leave Scanner open.
+  expect not accepts([style_text("A", voted: 61)], [guess("unused ballots were over", 1)])
+
+  // This would close Supply, and open Scanner.
+  expect not accepts([style_text("A", unused: 131)], [guess("box was over", 1)])
+}
+
+test "a mistake between two styles has to close both" {
+  misfiled = guess("another style's pile", 1, 0, 1)
+  expect accepts([style_text("A", voted: 59), style_text("B", voted: 61)], [misfiled])
+  expect not accepts([style_text("A", voted: 59), style_text("B", voted: each(60, 62))], [misfiled])
+}
+
+test "an explanation is one to three of the known mistakes" {
+  one = guess("box was over", 1)
+  expect not accepts([style_text("A")], [])
+  expect accepts([style_text("A", voted: 63)], [one, one, one])
+  expect not accepts([style_text("A", voted: 64)], [one, one, one, one])
+  expect not accepts([style_text("A", voted: 67)], [guess("box was over", 7)])
+  expect not accepts([style_text("A", voted: 59)], [guess("another style's pile", 1)])
+}
+
+test "a pile can't be overcounted by more than it holds" {
+  entered = example_counts([style_text("A", voted: 3)])
+  two = guess("box was over", 2)
+  expect is_possible(example_office(), entered, [two, guess("box was over", 1)])
+  expect not is_possible(example_office(), entered, [two, two])
+}
