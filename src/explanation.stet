@@ -7,6 +7,11 @@ pub const max_mistakes = 3
 // A guess that one of the rules' known mistakes happened.
 pub data Guess { mistake: Size, ballots: Count, style: StyleId, other_style: StyleId? = none }
 
+// Sorts guesses in the order of the rules' mistakes.
+pub type SortKey = (Int, Int, Int, Int)
+
+pub fn Guess.sort_key(self) -> SortKey { (@mistake, @ballots, @style, @other_style else @style) }
+
 pub fn Guess.names(self, style: StyleId) -> Bool { @style == style or @other_style == some(style) }
 
 pub fn Guess.styles(self) -> List<StyleId> {

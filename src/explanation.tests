@@ -1,8 +1,4 @@
-import ./helpers { example_counts, example_office, mistake_id, style_text }
-
-fn guess(words: Str, ballots: Count, style: StyleId = 0, other_style: StyleId? = none) -> Guess {
-  Guess { mistake: mistake_id(words), ballots, style, other_style }
-}
+import ./helpers { example_counts, example_office, guess, style_text }
 
 fn accepts(parts: [Text], guesses: [Guess]) -> Bool {
   is_exact(example_office(), example_counts(parts), guesses)

@@ -1,6 +1,7 @@
 // Builds counts for the example rules, which most tests use.
-import ./counts { Counts }
+import ./counts { Count, Counts, StyleId }
 import ./counts_file
+import ./explanation { Guess }
 import ./rules { Rules }
 import ./rules_file
 
@@ -35,8 +36,14 @@ pub fn example_counts(parts: [Text]) -> Counts {
   counts_file.parse(example_office(), parts.join("\n"))
 }
 
-// Finds one of the example's mistakes by some words of its label.
-pub fn mistake_id(words: Str) -> Size {
-  example_office().mistakes.find_where(mistake => mistake.label.contains(words))
+// Guesses the example's mistake whose label has these words.
+pub fn guess(
+  words: Str,
+  ballots: Count,
+  style: StyleId = 0,
+  other_style: StyleId? = none,
+) -> Guess {
+  mistake = example_office().mistakes.find_where(known => known.label.contains(words))
     else panic("the example has that mistake")
+  Guess { mistake, ballots, style, other_style }
 }

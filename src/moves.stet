@@ -1,0 +1,66 @@
+// Works out what each known mistake would do to a style's gaps, for the search to try.
+import ./counts { Count, Style }
+import ./rules { Equation, Rules, Term }
+
+// A number for each of the rules' equations: its left side less its right.
+pub type Gaps = List<Int>
+
+pub fn is_zero(gaps: [Int]) -> Bool { gaps.all(gap => gap == 0) }
+
+pub fn subtract(gaps: [Int], effect: [Int]) -> Gaps {
+  List.filled_by(gaps.size, at => gaps[at] - effect[at])
+}
+
+// A mistake of a certain size, as one style sees it. A mistake between two styles makes two moves,
+// since this style may be either of them.
+pub data Move {
+  mistake: Size,
+  ballots: Count,
+  effect: Gaps,
+  partner_effect: Gaps? = none,
+  is_other_style: Bool = false,
+}
+
+pub type Moves { pub readonly all: List<Move>, effects: Set<Gaps> }
+
+pub fn Moves.new(office: Rules, style: Style) -> Moves {
+  var all = List<Move>()
+  for id, mistake in office.mistakes {
+    for ballots in Set.of(mistake.amounts.map(amount => amount.ballots_in(style))) {
+      effect = effect_of(office, mistake.errors, ballots)
+      move = Move { mistake: id, ballots, effect }
+      if mistake.has_two_styles() {
+        other = effect_of(office, mistake.other_errors, ballots)
+        all.push(Move { ..move, partner_effect: other })
+        all.push(Move { ..move, effect: other, partner_effect: effect, is_other_style: true })
+      } else {
+        all.push(move)
+      }
+    }
+  }
+
+  Moves { effects: Set.of(all.map(move => move.effect)), all }
+}
+
+// Whether at most `count` moves add up to these gaps, whatever they'd do to other styles.
+pub fn Moves.can_close(self, gaps: Gaps, count: Int) -> Bool {
+  first_open = gaps.find_where(gap => gap != 0) else return true
+  if count <= 1 { return count == 1 and @effects.has(gaps) }
+  @all.any(move => {
+    move.effect[first_open] != 0 and @can_close(subtract(gaps, move.effect), count - 1)
+  })
+}
+
+fn effect_of(office: Rules, errors: [Term], ballots: Count) -> Gaps {
+  office.equations.map(equation => ballots * errors.sum(error => direction(equation, error)))
+}
+
+// How an equation's gap changes when a figure is wrong by one ballot.
+fn direction(equation: Equation, error: Term) -> Int {
+  weight(equation.left, error) - weight(equation.right, error)
+}
+
+fn weight(side: [Term], error: Term) -> Int {
+  term = side.first_where(term => term.figure == error.figure) else return 0
+  if term.sign == error.sign { 1 } else { -1 }
+}

@@ -1,0 +1,140 @@
+// Finds the shortest combinations of known mistakes that would explain a style's gaps.
+//
+// Some mistake has to account for the first open gap, so only those that affect it are tried. A
+// mistake between two styles brings the second style in, and then its gaps have to close too.
+import ./balance
+import ./counts { Counts, StyleId }
+import ./explanation { Guess, SortKey, max_mistakes }
+import ./moves { Gaps, Move, Moves, is_zero, subtract }
+import ./rules { Rules }
+
+pub type Search {
+  pub readonly office: read Rules,
+  pub readonly entered: read Counts,
+  gaps: List<Gaps>,
+  moves: List<Moves>,
+  styles_by_gaps: Map<Gaps, List<StyleId>>,
+}
+
+// The guesses so far, and what they leave of the gaps of each style that's involved.
+data Attempt { guesses: List<Guess>, remaining: Map<StyleId, Gaps>, mistakes_left: Int }
+
+pub fn Search.new(office: Rules, entered: Counts) -> Search {
+  gaps = entered.styles.map(style => office.equations.map(equation => balance.gap(equation, style)))
+  var styles_by_gaps = Map<Gaps, List<StyleId>>()
+  for style, its_gaps in gaps { styles_by_gaps.get_or_insert(its_gaps, []).push(style) }
+
+  moves = entered.styles.map(style => Moves.new(office, style))
+  Search { office, entered, gaps, moves, styles_by_gaps }
+}
+
+// Returns the explanations of a style that has gaps, likeliest first.
+pub fn Search.explain(self, style: StyleId) -> List<List<Guess>> {
+  claim every guesses in result {
+    explanation.explains(@office, @entered, guesses) and guesses.any(guess => guess.names(style))
+  }
+
+  found = @shortest(style).sorted_by(guesses => @rank(guesses))
+  for guesses in found {
+    if not explanation.is_exact(@office, @entered, guesses)
+        or not guesses.any(guess => guess.names(style)) {
+      panic("the search proposed an explanation that doesn't close its equations")
+    }
+  }
+
+  found
+}
+
+fn Search.shortest(self, style: StyleId) -> List<List<Guess>> {
+  var found = Set<List<Guess>>()
+  for size in 1..=max_mistakes {
+    remaining = Map.of_pairs([(style, @gaps[style])])
+    @extend(Attempt { guesses: [], remaining, mistakes_left: size }, edit found)
+    if not found.is_empty() { break }
+  }
+
+  found.keys()
+}
+
+// One that settles more styles comes first, and then the order of the rules decides.
+fn Search.rank(self, guesses: [Guess]) -> (Int, List<SortKey>) {
+  styles = Set.of(guesses.flat_map(guess => guess.styles()))
+  (-styles.count(style => not is_zero(@gaps[style])), guesses.map(guess => guess.sort_key()))
+}
+
+// Adds every way to finish an attempt to `found`.
+fn Search.extend(self, attempt: Attempt, edit found: Set<List<Guess>>) {
+  style = attempt.open_styles().first() else {
+    if explanation.is_possible(@office, @entered, attempt.guesses) {
+      found.add(attempt.guesses.sorted_by(guess => guess.sort_key()))
+    }
+
+    return
+  }
+
+  if attempt.mistakes_left == 0 { return }
+
+  gaps = @remaining_gaps(attempt, style)
+  equation = gaps.find_where(gap => gap != 0) else panic("an open style has a gap")
+  for move in @moves[style].all {
+    if move.effect[equation] == 0 { continue }
+    rest = subtract(gaps, move.effect)
+    if not @moves[style].can_close(rest, attempt.mistakes_left - 1) { continue }
+
+    var next = Attempt { ..attempt, mistakes_left: attempt.mistakes_left - 1 }
+    next.remaining[style] = rest
+    if move.partner_effect is none {
+      next.guesses.push(Guess { mistake: move.mistake, ballots: move.ballots, style })
+      @extend(next, edit found)
+    } else {
+      @extend_to_partners(next, style, move, edit found)
+    }
+  }
+}
+
+// Tries each second style for a move whose effect on `style` is already in the attempt.
+fn Search.extend_to_partners(
+  self,
+  attempt: Attempt,
+  style: StyleId,
+  move: Move,
+  edit found: Set<List<Guess>>,
+) {
+  effect = move.partner_effect else panic("the move is between two styles")
+  for partner in @possible_partners(attempt, effect) {
+    if partner == style { continue }
+    rest = subtract(@remaining_gaps(attempt, partner), effect)
+    if not @moves[partner].can_close(rest, attempt.mistakes_left) { continue }
+
+    (first, second) = if move.is_other_style { (partner, style) } else { (style, partner) }
+    var next = attempt
+    next.remaining[partner] = rest
+    next.guesses.push(Guess {
+      mistake: move.mistake,
+      ballots: move.ballots,
+      style: first,
+      other_style: second,
+    })
+
+    @extend(next, edit found)
+  }
+}
+
+// A mistake closes two styles at most. If there's no room for one more open style, a new partner
+// has to be one that this effect closes outright, which saves trying them all.
+fn Search.possible_partners(self, attempt: Attempt, effect: Gaps) -> List<StyleId> {
+  if attempt.open_styles().size < 2 * attempt.mistakes_left {
+    return List.filled_by(@gaps.size, style => style)
+  }
+
+  closed_outright = @styles_by_gaps.get(effect) else []
+  attempt.remaining.keys() + closed_outright.filter(style => not attempt.remaining.has(style))
+}
+
+fn Search.remaining_gaps(self, attempt: Attempt, style: StyleId) -> read Gaps {
+  attempt.remaining.get(style) else @gaps[style]
+}
+
+fn Attempt.open_styles(self) -> List<StyleId> {
+  @remaining.filter_map((style, gaps) => if is_zero(gaps) { none } else { style })
+}

@@ -1,0 +1,48 @@
+import ./helpers { example_counts, example_office, guess, style_text }
+
+// Explains the first style.
+fn explanations(parts: [Text]) -> List<List<Guess>> {
+  office = example_office()
+  entered = example_counts(parts)
+  Search.new(office, entered).explain(0)
+}
+
+test "one mistake is offered without longer ways to the same gaps" {
+  expect explanations([style_text("A", voted: 62), style_text("B")]) == [[guess("box was over", 2)]]
+}
+
+test "three mistakes are found together" {
+  expect explanations([style_text("A", checkins: 72, voted: 55, unused: 80)])
+    == [[guess("box was under", 5), guess("sealed pack", 50), guess("checked in twice", 2)]]
+}
+
+test "gaps that take four mistakes get no explanation" {
+  expect explanations([style_text("A", checkins: 74, voted: 55, unused: 80)]).is_empty()
+}
+
+test "a mistake can be as large as a whole pile" {
+  expect explanations([style_text("A", scanned: 67, voted: 67)]) == [[guess("scanned later", 7)]]
+}
+
+test "a mistake that settles two styles comes first, from either side" {
+  (short, over) = (style_text("A", voted: 59), style_text("B", voted: 61))
+  expect explanations([short, over])
+    == [[guess("another style's pile", 1, 0, 1)], [guess("box was under", 1)]]
+  expect explanations([over, short])
+    == [[guess("another style's pile", 1, 1, 0)], [guess("box was over", 1)]]
+}
+
+test "part of another style's surplus isn't borrowed" {
+  expect explanations([style_text("A", voted: 59), style_text("B", voted: 62)])
+    == [[guess("box was under", 1)]]
+}
+
+test "a style that can't be explained doesn't hide another's explanation" {
+  expect explanations([style_text("A", voted: 61), style_text("B", voted: 900)])
+    == [[guess("box was over", 1)]]
+}
+
+test "an empty pile isn't said to be overcounted" {
+  found = explanations([style_text("A", checkins: 201, scanned: 191, voted: 191, unused: 0)])
+  expect found == [[guess("extra ballots", 1)]]
+}
