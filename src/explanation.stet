@@ -18,6 +18,15 @@ pub fn Guess.styles(self) -> List<StyleId> {
   if @other_style is some(other) { [@style, other] } else { [@style] }
 }
 
+// `fits_notes` says for each guess whether the day's notes cover it.
+pub data Explanation { guesses: List<Guess>, fits_notes: List<Bool> }
+
+pub fn Explanation.unnoted(self) -> Int { @fits_notes.count(fits => not fits) }
+
+pub fn Explanation.styles(self) -> List<StyleId> {
+  Set.of(@guesses.flat_map(guess => guess.styles())).keys().sorted()
+}
+
 // How much too high a guess says that an entered figure is.
 spec fn exact_error(office: Rules, guess: Guess, style: StyleId, figure: FigureId) -> Int {
   mistake = office.mistakes.get(guess.mistake) else return 0

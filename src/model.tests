@@ -1,7 +1,7 @@
 // Compares the search with a slow model that tries every combination, on made-up rules and counts.
 // The model shares only the data types with the program.
 import random { Rng }
-import ./counts { Counts, Style }
+import ./counts { Counts, Note, Style }
 import ./explanation { Guess }
 import ./rules { Equation, Figure, Mistake, Rules, Sign, Term }
 import ./search { Search }
@@ -32,6 +32,7 @@ fn random_rules(edit rng: Rng) -> Rules {
   for _ in 0..2 + rng.below(3) {
     var mistake = Mistake { label: "", errors: random_terms(edit rng, 1 + rng.below(2)) }
     mistake.amounts.push(:exactly(1))
+    if rng.chance(0.6) { mistake.incident = rng.below(2) }
     match rng.below(5) {
       0 | 1 => mistake.other_errors = random_terms(edit rng, 1)
       2 => mistake.amounts.push(:all_of(rng.below(figure_count)))
@@ -52,6 +53,12 @@ fn random_counts(edit rng: Rng) -> Counts {
     var style = Style { name: "{id}", values: [] }
     for _ in 0..figure_count { style.values.push(rng.below(3)) }
     entered.styles.push(style)
+  }
+
+  for _ in 0..rng.below(4) {
+    var note = Note { incident: rng.below(2), ballots: 1 + rng.below(2), style: none, text: "" }
+    if rng.chance(0.5) { note.style = rng.below(entered.styles.size) }
+    entered.notes.push(note)
   }
 
   entered
@@ -131,6 +138,28 @@ fn balances_without(office: Rules, entered: Counts, guesses: [Guess], style: Siz
   office.equations.all(equation => add_up(equation.left, values) == add_up(equation.right, values))
 }
 
+// The fewest guesses that are left without notes, over every way of handing out the noted ballots
+// one at a time. `needs` has the ballots that each guess still lacks.
+fn fewest_unnoted(office: Rules, notes: [Note], guesses: [Guess], needs: [Int]) -> Int {
+  note = notes.first() else return needs.count(need => need > 0)
+  var best = fewest_unnoted(office, notes[1..], guesses, needs)
+  for at, guess in guesses {
+    if note.ballots == 0 or needs[at] == 0 { continue }
+    if office.mistakes[guess.mistake].incident != some(note.incident) { continue }
+    if note.style is some(style) and not involves([guess], style) { continue }
+
+    var notes_left = copy notes, needs_left = copy needs
+    notes_left[0].ballots -= 1
+    needs_left[at] -= 1
+    best = min(best, fewest_unnoted(office, notes_left, guesses, needs_left))
+  }
+
+  best
+}
+
+// An explanation, and how many of its mistakes have no note.
+data Scored { guesses: List<Guess>, unnoted: Int }
+
 // Returns the length of each explanation that was compared.
 fn compare_with_model(seed: Int) -> List<Int> {
   var rng = random.new(seed), lengths = List<Int>()
@@ -144,13 +173,23 @@ fn compare_with_model(seed: Int) -> List<Int> {
   searcher = Search.new(office, entered)
   for style in styles {
     if balances_without(office, entered, [], style) { continue }
-    candidates = exact.filter(guesses => involves(guesses, style))
-    shortest = candidates.map(guesses => guesses.size).min() else 0
-    expected = candidates.filter(guesses => guesses.size == shortest)
-    found = searcher.explain(style)
+    candidates = exact.filter(guesses => involves(guesses, style)).map(guesses => {
+      needs = guesses.map(guess => Int(guess.ballots))
+      Scored { guesses, unnoted: fewest_unnoted(office, entered.notes, guesses, needs) }
+    })
+
+    expected = candidates.filter(one => {
+      not candidates.any(
+        other => other.guesses.size < one.guesses.size and other.unnoted <= one.unnoted
+      )
+    })
+
+    found =
+      searcher.explain(style).map(one => Scored { guesses: one.guesses, unnoted: one.unnoted() })
     expect found.size == expected.size
     expect Set.of(found) == Set.of(expected)
-    lengths += found.map(guesses => Int(guesses.size))
+    expect found.map(one => (one.unnoted, one.guesses.size)).is_sorted()
+    lengths += found.map(one => Int(one.guesses.size))
   }
 
   lengths

@@ -16,6 +16,7 @@ pub fn subtract(gaps: [Int], effect: [Int]) -> Gaps {
 pub data Move {
   mistake: Size,
   ballots: Count,
+  may_fit_notes: Bool,
   effect: Gaps,
   partner_effect: Gaps? = none,
   is_other_style: Bool = false,
@@ -23,12 +24,14 @@ pub data Move {
 
 pub type Moves { pub readonly all: List<Move>, effects: Set<Gaps> }
 
-pub fn Moves.new(office: Rules, style: Style) -> Moves {
+// `noted` has the number of ballots in the whole day's notes of each incident.
+pub fn Moves.new(office: Rules, style: Style, noted: [Int]) -> Moves {
   var all = List<Move>()
   for id, mistake in office.mistakes {
     for ballots in Set.of(mistake.amounts.map(amount => amount.ballots_in(style))) {
       effect = effect_of(office, mistake.errors, ballots)
-      move = Move { mistake: id, ballots, effect }
+      may_fit_notes = mistake.incident is some(incident) and ballots <= noted[incident]
+      move = Move { mistake: id, ballots, may_fit_notes, effect }
       if mistake.has_two_styles() {
         other = effect_of(office, mistake.other_errors, ballots)
         all.push(Move { ..move, partner_effect: other })

@@ -1,10 +1,11 @@
-// Finds the shortest combinations of known mistakes that would explain a style's gaps.
+// Finds the simplest combinations of known mistakes that would explain a style's gaps.
 //
 // Some mistake has to account for the first open gap, so only those that affect it are tried. A
 // mistake between two styles brings the second style in, and then its gaps have to close too.
 import ./balance
 import ./counts { Counts, StyleId }
-import ./explanation { Guess, SortKey, max_mistakes }
+import ./evidence
+import ./explanation { Explanation, Guess, SortKey, max_mistakes }
 import ./moves { Gaps, Move, Moves, is_zero, subtract }
 import ./rules { Rules }
 
@@ -17,49 +18,69 @@ pub type Search {
 }
 
 // The guesses so far, and what they leave of the gaps of each style that's involved.
-data Attempt { guesses: List<Guess>, remaining: Map<StyleId, Gaps>, mistakes_left: Int }
+data Attempt {
+  guesses: List<Guess>,
+  remaining: Map<StyleId, Gaps>,
+  mistakes_left: Int,
+  unnoted_left: Int,  // how many more of them may be moves that no note could fit
+}
 
 pub fn Search.new(office: Rules, entered: Counts) -> Search {
   gaps = entered.styles.map(style => office.equations.map(equation => balance.gap(equation, style)))
   var styles_by_gaps = Map<Gaps, List<StyleId>>()
   for style, its_gaps in gaps { styles_by_gaps.get_or_insert(its_gaps, []).push(style) }
 
-  moves = entered.styles.map(style => Moves.new(office, style))
+  var noted = List.filled(office.figures.size, 0)
+  for note in entered.notes { noted[note.incident] += note.ballots }
+
+  moves = entered.styles.map(style => Moves.new(office, style, noted))
   Search { office, entered, gaps, moves, styles_by_gaps }
 }
 
 // Returns the explanations of a style that has gaps, likeliest first.
-pub fn Search.explain(self, style: StyleId) -> List<List<Guess>> {
-  claim every guesses in result {
-    explanation.explains(@office, @entered, guesses) and guesses.any(guess => guess.names(style))
+pub fn Search.explain(self, style: StyleId) -> List<Explanation> {
+  claim every found in result {
+    explanation.explains(@office, @entered, found.guesses)
+      and found.guesses.any(guess => guess.names(style))
   }
 
-  found = @shortest(style).sorted_by(guesses => @rank(guesses))
-  for guesses in found {
-    if not explanation.is_exact(@office, @entered, guesses)
-        or not guesses.any(guess => guess.names(style)) {
+  ranked = @simplest(style).sorted_by(found => @rank(found))
+  for found in ranked {
+    if not explanation.is_exact(@office, @entered, found.guesses)
+        or not found.guesses.any(guess => guess.names(style)) {
       panic("the search proposed an explanation that doesn't close its equations")
     }
   }
 
-  found
+  ranked
 }
 
-fn Search.shortest(self, style: StyleId) -> List<List<Guess>> {
-  var found = Set<List<Guess>>()
+// Keeps a longer explanation only if it has fewer unnoted mistakes than every shorter one.
+// Otherwise each real suspect would come with hundreds of roundabout ways to the same gaps.
+fn Search.simplest(self, style: StyleId) -> List<Explanation> {
+  var kept = List<Explanation>()
   for size in 1..=max_mistakes {
+    max_unnoted = kept.map(found => found.unnoted() - 1).min() else size
+    if max_unnoted < 0 { break }
+
+    var proposed = Set<List<Guess>>()
     remaining = Map.of_pairs([(style, @gaps[style])])
-    @extend(Attempt { guesses: [], remaining, mistakes_left: size }, edit found)
-    if not found.is_empty() { break }
+    start = Attempt { guesses: [], remaining, mistakes_left: size, unnoted_left: max_unnoted }
+    @extend(start, edit proposed)
+    for guesses in proposed {
+      found = Explanation { guesses, fits_notes: evidence.fits_notes(@office, @entered, guesses) }
+      if found.unnoted() <= max_unnoted { kept.push(found) }
+    }
   }
 
-  found.keys()
+  kept
 }
 
-// One that settles more styles comes first, and then the order of the rules decides.
-fn Search.rank(self, guesses: [Guess]) -> (Int, List<SortKey>) {
-  styles = Set.of(guesses.flat_map(guess => guess.styles()))
-  (-styles.count(style => not is_zero(@gaps[style])), guesses.map(guess => guess.sort_key()))
+// The fewest unnoted mistakes come first, then the fewest mistakes, then the most styles settled,
+// and then the order of the rules decides.
+fn Search.rank(self, found: Explanation) -> (Int, Int, Int, List<SortKey>) {
+  settled = found.styles().count(style => not is_zero(@gaps[style]))
+  (found.unnoted(), found.guesses.size, -settled, found.guesses.map(guess => guess.sort_key()))
 }
 
 // Adds every way to finish an attempt to `found`.
@@ -77,11 +98,12 @@ fn Search.extend(self, attempt: Attempt, edit found: Set<List<Guess>>) {
   gaps = @remaining_gaps(attempt, style)
   equation = gaps.find_where(gap => gap != 0) else panic("an open style has a gap")
   for move in @moves[style].all {
-    if move.effect[equation] == 0 { continue }
+    unnoted_left = attempt.unnoted_left - (if move.may_fit_notes { 0 } else { 1 })
+    if move.effect[equation] == 0 or unnoted_left < 0 { continue }
     rest = subtract(gaps, move.effect)
     if not @moves[style].can_close(rest, attempt.mistakes_left - 1) { continue }
 
-    var next = Attempt { ..attempt, mistakes_left: attempt.mistakes_left - 1 }
+    var next = Attempt { ..attempt, mistakes_left: attempt.mistakes_left - 1, unnoted_left }
     next.remaining[style] = rest
     if move.partner_effect is none {
       next.guesses.push(Guess { mistake: move.mistake, ballots: move.ballots, style })

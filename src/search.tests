@@ -4,7 +4,7 @@ import ./helpers { example_counts, example_office, guess, style_text }
 fn explanations(parts: [Text]) -> List<List<Guess>> {
   office = example_office()
   entered = example_counts(parts)
-  Search.new(office, entered).explain(0)
+  Search.new(office, entered).explain(0).map(found => found.guesses)
 }
 
 test "one mistake is offered without longer ways to the same gaps" {
@@ -45,4 +45,21 @@ test "a style that can't be explained doesn't hide another's explanation" {
 test "an empty pile isn't said to be overcounted" {
   found = explanations([style_text("A", checkins: 201, scanned: 191, voted: 191, unused: 0)])
   expect found == [[guess("extra ballots", 1)]]
+}
+
+test "a note moves the mistake that it fits to the front" {
+  short = style_text("A", checkins: 71, unused: 129)
+  (left, overlooked) = ([guess("left with", 1)], [guess("emergency bin", 1)])
+  provisional = [guess("provisional", 1)]
+  expect explanations([short]) == [left, overlooked, provisional]
+  expect explanations([short, "note: 1 jam"]) == [overlooked, left, provisional]
+}
+
+test "a longer explanation is offered first if the notes cover more of it" {
+  // An undercounted box leaves the same gaps as a double scan and a ballot left in the bin.
+  short = style_text("A", voted: 59)
+  miscount = [guess("box was under", 1)]
+  expect explanations([short, "note: 1 jam"]) == [miscount]
+  expect explanations([short, "note: 2 jam"])
+    == [[guess("scanned twice", 1), guess("emergency bin", 1)], miscount]
 }
