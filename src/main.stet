@@ -2,16 +2,22 @@
 import cli
 import io
 import system
-import ./balance
 import ./counts_file
+import ./findings
 import ./lines { Problem }
 import ./rules_file
 import ./sheet
 
 // Reconciles a polling place's ballot counts.
-data Options { rules: cli.File, counts: cli.File }
+data Options {
+  rules: cli.File,
+  counts: cli.File,
+  all: Bool,  // list all of each style's explanations, not just the first five
+}
 
 Options is cli.Cli { rules as "RULES", counts as "COUNTS" }
+
+const explanations_shown = 5
 
 const exit_ok: u8 = 0
 const exit_not_balanced: u8 = 1
@@ -32,8 +38,9 @@ fn load<T: Owned>(file: cli.File, parse: fn(Str) -> T fails Problem) -> T {
 fn print_sheet(options: Options) -> u8 {
   office = load(options.rules, text => rules_file.parse(text))
   entered = load(options.counts, text => counts_file.parse(office, text))
-  io.write_stdout(sheet.render(office, entered))
-  if balance.unbalanced_styles(office, entered).is_empty() { exit_ok } else { exit_not_balanced }
+  open = findings.collect(office, entered, if options.all { none } else { explanations_shown })
+  io.write_stdout(sheet.render(office, entered, open))
+  if open.is_empty() { exit_ok } else { exit_not_balanced }
 }
 
 fn main() -> u8 {

@@ -45,3 +45,15 @@ test "a sheet that couldn't be printed is reported" with scenarios {
     expect process.wait_for_exit(1m) == 3
   })
 }
+
+test "explanations past the fifth are counted, and --all lists them" with scenarios {
+  with_tool(() => {
+    surpluses = ["B", "C", "D", "E", "F", "G"].map(name => style_text(name, voted: 61))
+    write_file("many", style_text("A", voted: 59) + surpluses.join(""))
+    brief = run_command("rules many").stdout
+    expect brief.contains("5. UNCONFIRMED") and not brief.contains("6. UNCONFIRMED")
+    expect brief.contains("Use --all to see 2 more unconfirmed explanations.")
+    full = run_command("rules many --all").stdout
+    expect full.contains("7. UNCONFIRMED") and not full.contains("--all")
+  })
+}

@@ -1,29 +1,35 @@
 // Writes the reconciliation sheet.
 import ./balance
 import ./counts { Counts, Style, StyleId }
+import ./explanation { Explanation, Guess }
+import ./findings { Finding }
 import ./page { Page }
 import ./rules { Equation, Kind, Rules, Term }
 
-pub fn render(office: Rules, entered: Counts) -> Text {
-  unbalanced = balance.unbalanced_styles(office, entered)
+pub fn render(office: Rules, entered: Counts, open: [Finding]) -> Text {
   var sheet = Page.new()
   sheet.paragraph(0, "RECONCILIATION SHEET")
   if entered.place is some(place) { sheet.paragraph(0, place) }
 
-  for style in entered.styles {
+  for id, style in entered.styles {
     status = if balance.is_balanced(office, style) { "BALANCED" } else { "NOT BALANCED" }
     sheet.heading("STYLE {style.name}: {status}")
     add_figures(edit sheet, office, style)
     sheet.blank_line()
     for equation in office.equations { add_equation(edit sheet, office, equation, style) }
+    if open.first_where(finding => finding.style == id) is some(finding) {
+      add_finding(edit sheet, office, entered, finding)
+    }
   }
 
   add_notes(edit sheet, office, entered)
-  sheet.heading(verdict(entered, unbalanced))
+  sheet.heading(verdict(office, entered))
   sheet.text
 }
 
-fn verdict(entered: Counts, unbalanced: [StyleId]) -> Text {
+// This isn't given the explanations, since they must have no say in it.
+fn verdict(office: Rules, entered: Counts) -> Text {
+  unbalanced = balance.unbalanced_styles(office, entered)
   if unbalanced.is_empty() {
     return "RESULT: BALANCED. Every equation holds in every style."
   }
@@ -70,6 +76,61 @@ fn add_side(edit sheet: Page, office: Rules, terms: [Term], style: Style) {
 
   total = "{balance.side_total(terms, style.values)}"
   sheet.item(4, "{total.pad_start(5)} = ", working.join(" "))
+}
+
+fn add_finding(edit sheet: Page, office: Rules, entered: Counts, finding: Finding) {
+  sheet.blank_line()
+  if finding.explanations.is_empty() {
+    sheet.paragraph(2, "No combination of up to three known mistakes closes these gaps.")
+    return
+  }
+
+  sheet.paragraph(2, "Possible explanations, likeliest first:")
+  for at, found in finding.explanations {
+    add_explanation(edit sheet, office, entered, at + 1, found)
+  }
+
+  if finding.omitted > 0 {
+    more =
+      finding.omitted.with_noun("more unconfirmed explanation", "more unconfirmed explanations")
+    sheet.paragraph(2, "Use --all to see {more}.")
+  }
+}
+
+fn add_explanation(
+  edit sheet: Page,
+  office: Rules,
+  entered: Counts,
+  number: Int,
+  found: Explanation,
+) {
+  subject = if found.guesses.size == 1 { "This" } else { "Together, these" }
+  styles = style_names(entered, found.styles())
+  sheet.item(2, "{number}. ", "UNCONFIRMED. {subject} would leave no gap in {styles}:")
+  for at, guess in found.guesses {
+    mistake = office.mistakes[guess.mistake]
+    sheet.item(5, "- ", "{mistake.label} ({guess.ballots.with_noun("ballot", "ballots")})")
+    sheet.paragraph(7, "If so, {consequences(office, entered, guess)}.")
+    if mistake.incident is some(incident) {
+      support = if found.fits_notes[at] { "Fits the notes" } else { "Not covered by the notes" }
+      sheet.paragraph(7, "{support}: {office.figures[incident].label}")
+    }
+  }
+}
+
+// Says which figures would be wrong. It gives no corrected counts, which someone might copy down.
+fn consequences(office: Rules, entered: Counts, guess: Guess) -> Text {
+  var parts = List<Text>()
+  for style in guess.styles() {
+    for term in explanation.errors_in(office, guess, style) {
+      figure = "'{office.figures[term.figure].name}' in {style_names(entered, [style])}"
+      parts.push(
+        "{figure} is {guess.ballots} too {if term.sign is :plus { "high" } else { "low" }}"
+      )
+    }
+  }
+
+  parts.join(", and ")
 }
 
 fn add_notes(edit sheet: Page, office: Rules, entered: Counts) {

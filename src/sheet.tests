@@ -1,5 +1,6 @@
 import ./counts { Count }
 import ./counts_file
+import ./helpers { example_rules, style_text }
 import ./rules_file
 
 const small_rules = """
@@ -12,7 +13,8 @@ const small_rules = """
 
 fn sheet_for(rules_text: Str, counts_text: Str) -> Text {
   office = rules_file.parse(rules_text)
-  render(office, counts_file.parse(office, counts_text))
+  entered = counts_file.parse(office, counts_text)
+  render(office, entered, findings.collect(office, entered, none))
 }
 
 test "a balanced sheet shows the figures, the working and the notes" {
@@ -61,4 +63,45 @@ test "counts are shown as entered" (given: Count, voted: Count) {
   expect words.contains("given {given} record Ballots given voted {voted} hand count")
   expect words.contains("{given} = given {given} - fled 0 {voted} = voted {voted} ")
   expect text.contains("RESULT: BALANCED") == (given == voted)
+}
+
+test "an explanation is unconfirmed, and changes neither the counts nor the result" {
+  text = sheet_for(example_rules, style_text("A", scanned: 59) + "note: 1 jam")
+  expect text.contains("""
+    Possible explanations, likeliest first:
+      1. UNCONFIRMED. This would leave no gap in style A:
+         - A jammed ballot fell into the box without being scanned (1 ballot)
+           If so, 'scanned' in style A is 1 too low.
+           Fits the notes: Scanner jammed
+
+    """)
+  expect text.contains("scanned       59  record") and text.contains("Scanner: OFF BY 1")
+  expect text.contains("STYLE A: NOT BALANCED") and text.contains("RESULT: NOT BALANCED")
+}
+
+test "an incident that nobody noted is suggested as such" {
+  expect sheet_for(example_rules, style_text("A", scanned: 59))
+    .contains("Not covered by the notes: Scanner jammed")
+}
+
+test "a mistake between two styles is spelled out under both" {
+  text = sheet_for(example_rules, style_text("A", voted: 59) + style_text("B", voted: 61))
+  words = text.words().list().join(" ")
+  expect words.count("1. UNCONFIRMED. This would leave no gap in styles A, B:") == 2
+  expect words.count("'voted' in style A is 1 too low, and 'voted' in style B is 1 too high.") == 2
+}
+
+test "gaps with no explanation are reported as such" {
+  text = sheet_for(example_rules, style_text("A", voted: 600))
+  expect text.contains("No combination of up to three known mistakes closes these gaps.")
+}
+
+type Slip = Int where -3 <= it <= 3
+
+test "every explanation is labeled" (checkins: Slip, scanned: Slip, voted: Slip, other: Slip) {
+  first = style_text("A", checkins: 70 + checkins, scanned: 60 + scanned, voted: 60 + voted)
+  text = sheet_for(example_rules, first + style_text("B", voted: 60 + other) + "note: 2 jam")
+  expect text.count("would leave no gap") == text.count(". UNCONFIRMED. ")
+  expect text.contains("RESULT: BALANCED")
+    == [checkins, scanned, voted, other].all(slip => slip == 0)
 }
