@@ -6,7 +6,7 @@ total checkins: Voters checked in
 total scanned: Scanner total
 
 pile voted: Ballot box
-pile emergency: Emergency bin, not scanned
+pile emergency: Emergency bin
 pile provisional: Provisional envelopes
 pile spoiled: Spoiled ballots
 pile unused: Unused ballots

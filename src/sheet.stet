@@ -4,7 +4,13 @@ import ./counts { Counts, Style, StyleId }
 import ./explanation { Explanation, Guess }
 import ./findings { Finding }
 import ./page { Page }
+import ./recount { Check }
 import ./rules { Equation, Kind, Rules, Term }
+
+const check_lists: List<(Kind, Text)> = [
+  (:pile, "PILES TO RECOUNT FIRST"),
+  (:total, "RECORDS TO CHECK"),
+]
 
 pub fn render(office: Rules, entered: Counts, open: [Finding]) -> Text {
   var sheet = Page.new()
@@ -24,6 +30,10 @@ pub fn render(office: Rules, entered: Counts, open: [Finding]) -> Text {
 
   add_notes(edit sheet, office, entered)
   sheet.heading(verdict(office, entered))
+  for (kind, title) in check_lists {
+    add_checks(edit sheet, office, entered, title, recount.plan(office, entered, open, kind))
+  }
+
   sheet.text
 }
 
@@ -145,4 +155,19 @@ fn add_notes(edit sheet: Page, office: Rules, entered: Counts) {
   }
 
   for remark in entered.remarks { sheet.item(2, "- ", remark) }
+}
+
+fn add_checks(edit sheet: Page, office: Rules, entered: Counts, title: Str, checks: [Check]) {
+  if checks.is_empty() { return }
+
+  sheet.heading(title)
+  for at, check in checks {
+    marker = "{at + 1}. "
+    figure = office.figures[check.figure]
+    sheet.item(2, marker, "{figure.label}, {style_names(entered, [check.style])}")
+    sheet.paragraph(2 + marker.size, match check.reason {
+      :suspected(mistake, _) => "Unconfirmed: {office.mistakes[mistake].label}"
+      :in_open_equations(count) => "It's in {count.with_noun("equation", "equations")} with a gap."
+    })
+  }
 }

@@ -105,3 +105,23 @@ test "every explanation is labeled" (checkins: Slip, scanned: Slip, voted: Slip,
   expect text.contains("RESULT: BALANCED")
     == [checkins, scanned, voted, other].all(slip => slip == 0)
 }
+
+test "the sheet ends with what to recount and to check" {
+  text = sheet_for(example_rules, style_text("A", checkins: 69) + style_text("B", voted: 61))
+  expect text.ends_with("""
+    RESULT: NOT BALANCED. Gaps remain in styles A, B.
+
+    PILES TO RECOUNT FIRST
+      1. Ballot box, style B
+         Unconfirmed: The ballot box was overcounted
+      2. Provisional envelopes, style A
+         It's in 1 equation with a gap.
+      3. Emergency bin, style A
+         It's in 1 equation with a gap.
+
+    RECORDS TO CHECK
+      1. Voters checked in, style A
+         Unconfirmed: A voter was given a ballot without being checked in
+
+    """)
+}
