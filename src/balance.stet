@@ -15,6 +15,12 @@ pub spec fn holds(equation: Equation, style: Style) -> Bool {
   exact_side(equation.left, style.values) == exact_side(equation.right, style.values)
 }
 
+pub spec fn all_hold(office: Rules, entered: Counts) -> Bool {
+  every style in entered.styles {
+    every equation in office.equations { holds(equation, style) }
+  }
+}
+
 pub fn side_total(terms: [Term], values: [Count]) -> Int {
   claim result == exact_side(terms, values)
 
@@ -46,6 +52,7 @@ pub fn unbalanced_styles(office: Rules, entered: Counts) -> List<StyleId> {
   }
 
   claim every id in result { id < entered.styles.size }
+  claim result.is_empty() == all_hold(office, entered)
 
   var found = List<StyleId>()
   for id, style in entered.styles {

@@ -2,9 +2,12 @@
 import cli
 import io
 import system
+import ./balance
+import ./counts { Counts }
 import ./counts_file
 import ./findings
 import ./lines { Problem }
+import ./rules { Rules }
 import ./rules_file
 import ./sheet
 
@@ -40,7 +43,13 @@ fn print_sheet(options: Options) -> u8 {
   entered = load(options.counts, text => counts_file.parse(office, text))
   open = findings.collect(office, entered, if options.all { none } else { explanations_shown })
   io.write_stdout(sheet.render(office, entered, open))
-  if open.is_empty() { exit_ok } else { exit_not_balanced }
+  exit_code(office, entered)
+}
+
+fn exit_code(office: Rules, entered: Counts) -> u8 {
+  claim result == if balance.all_hold(office, entered) { exit_ok } else { exit_not_balanced }
+
+  if balance.unbalanced_styles(office, entered).is_empty() { exit_ok } else { exit_not_balanced }
 }
 
 fn main() -> u8 {

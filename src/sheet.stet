@@ -7,6 +7,8 @@ import ./page { Page }
 import ./recount { Check }
 import ./rules { Equation, Kind, Rules, Term }
 
+const balanced_verdict = "RESULT: BALANCED. Every equation holds in every style."
+
 const check_lists: List<(Kind, Text)> = [
   (:pile, "PILES TO RECOUNT FIRST"),
   (:total, "RECORDS TO CHECK"),
@@ -39,10 +41,10 @@ pub fn render(office: Rules, entered: Counts, open: [Finding]) -> Text {
 
 // This isn't given the explanations, since they must have no say in it.
 fn verdict(office: Rules, entered: Counts) -> Text {
+  claim (result == balanced_verdict) == balance.all_hold(office, entered)
+
   unbalanced = balance.unbalanced_styles(office, entered)
-  if unbalanced.is_empty() {
-    return "RESULT: BALANCED. Every equation holds in every style."
-  }
+  if unbalanced.is_empty() { return balanced_verdict }
 
   "RESULT: NOT BALANCED. Gaps remain in {style_names(entered, unbalanced)}."
 }
