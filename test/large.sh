@@ -1,0 +1,26 @@
+#!/bin/sh
+# Reconciles a vote center with 1,000 styles. Every fourth ballot box is off, by 1 to 9 ballots,
+# and each surplus has a matching shortage, so that the polling place's total is right.
+set -eu
+rules=$(dirname "$0")/../examples/rules.txt
+
+awk 'BEGIN {
+  for (style = 0; style < 1000; style++) {
+    size = 1 + int(style / 8) % 9
+    slip = style % 8 == 0 ? size : style % 8 == 4 ? -size : 0
+    printf "style: %d\nreceived: 200\ncheckins: 70\nscanned: 60\nvoted: %d\n", style, 60 + slip
+    print "emergency: 7\nprovisional: 3\nspoiled: 0\nunused: 130"
+  }
+  print "note: 3 jam"
+}' > counts
+
+expect_equal() {
+  [ "$2" = "$3" ] || { echo "$1: expected $2, but got $3"; exit 1; }
+}
+
+code=0
+"$PROGRAM" "$rules" counts > sheet || code=$?
+expect_equal 'exit code' 1 "$code"
+expect_equal 'styles that balance' 750 "$(grep -c '^STYLE .*: BALANCED$' sheet)"
+expect_equal 'styles with gaps' 250 "$(grep -c '^STYLE .*: NOT BALANCED$' sheet)"
+expect_equal 'styles with explanations' 250 "$(grep -c '^  1\. UNCONFIRMED\. ' sheet)"
