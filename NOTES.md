@@ -12,4 +12,18 @@
 3. Every explanation is labeled as unconfirmed.
 4. An explanation is one to three known mistakes, and closes every equation of every style that it names, exactly.
 5. If up to three known mistakes would explain a style's gaps, I'm given an explanation.
-6. A count that I left out, mistyped or entered twice is refused. It's never taken as zero.
+6. A count that I left out, entered twice or didn't write as a number is refused. It's never taken as zero.
+
+## Other rules
+- The same mistake may appear more than once in an explanation, and counts toward the three each time.
+- No explanation says that a figure is too high by more ballots than were entered for it, even if another of its mistakes would have left that figure too low.
+- A longer explanation is offered only if it has fewer mistakes without a note than every shorter one, even with `--all`.
+- Explanations are ordered by the fewest mistakes without a note, then the fewest mistakes, then the most styles settled, and then the order of the rules file.
+- A noted ballot supports one mistake within an explanation. Separate explanations may each rely on the same note.
+- A note without `in STYLE` belongs to no style, wherever it stands in the file, and can support a mistake in any. Repeated notes add up.
+- The piles to recount come from the explanations that are shown, likeliest first, and the smaller pile first in a tie. If they suspect no pile of a style that has gaps, the piles in its failing equations are listed last.
+- Records to check are listed in the same way, but those in the failing equations only if the style has no explanation.
+- The sheet says how far off a figure would be, and never prints a corrected count.
+- A count, or a style's notes of one incident, can be at most 999,999,999.
+- A figure appears at most once in an equation, and an equation has no constants.
+- Rules with no equation, and counts with no style, are refused. The first problem in a file is reported, and no sheet is printed.
