@@ -3,6 +3,7 @@
 ## Open questions about the spec
 - **Is the limit of three mistakes for each explanation, or for the whole polling place?** It's taken to be for each explanation, so four styles that are each off by one all get suggestions, and one hopeless style doesn't hide the others'.
 - **Which equations are "affected"?** All the equations of every style that an explanation names. It never closes half of a style, but it may leave other styles' gaps to other explanations.
+- **Do mistakes explain a gap if a count would then have been below zero?** No, since that can't have happened. It's the only exception to rule 5.
 - **Who supplies the equations and the known mistakes?** The election office, in a rules file. None are built in, and the example isn't any jurisdiction's official procedure.
 - **Does an incident note close a gap?** Only where the office's equation names that incident, and then the sheet shows it as a term. Otherwise a note only moves the explanations that it fits up the list.
 
@@ -16,7 +17,7 @@
 
 ## Other rules
 - The same mistake may appear more than once in an explanation, and counts toward the three each time.
-- No explanation says that a figure is too high by more ballots than were entered for it, even if another of its mistakes would have left that figure too low.
+- No explanation says that a figure should have been below zero. Its mistakes count together, so one may make a figure too high by more than was entered if another leaves it too low.
 - A longer explanation is offered only if it has fewer mistakes without a note than every shorter one, even with `--all`.
 - Explanations are ordered by the fewest mistakes without a note, then the fewest mistakes, then the most styles settled, and then the order of the rules file.
 - A noted ballot supports one mistake within an explanation. Separate explanations may each rely on the same note.

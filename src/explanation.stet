@@ -160,16 +160,16 @@ pub fn errors_in(office: Rules, guess: Guess, style: StyleId) -> [Term] {
   if guess.other_style == some(style) { mistake.other_errors } else { [] }
 }
 
-// A figure can't be too high by more ballots than it holds.
-pub fn is_possible(office: Rules, entered: Counts, guesses: [Guess]) -> Bool {
-  guesses.flat_map(guess => guess.styles()).all(style => {
-    var remaining: List<Int> = entered.styles[style].values.map(value => Int(value))
-    for guess in guesses {
-      for term in errors_in(office, guess, style) {
-        if term.sign is :plus { remaining[term.figure] -= guess.ballots }
+// Finds a figure that would have been below zero, had the guessed mistakes not been made. Only
+// their net effect counts, since a pile can gain three stray ballots and then be counted as two.
+pub fn negative_figure(office: Rules, entered: Counts, guesses: [Guess]) -> (StyleId, FigureId)? {
+  for style in guesses.flat_map(guess => guess.styles()) {
+    for figure, value in entered.styles[style].values {
+      if value < guesses.sum(guess => error(office, guess, style, figure)) {
+        return (style, figure)
       }
     }
+  }
 
-    remaining.all(value => value >= 0)
-  })
+  none
 }

@@ -35,6 +35,9 @@ test "an explanation is one to three of the known mistakes" {
 test "a pile can't be overcounted by more than it holds" {
   entered = example_counts([style_text("A", voted: 3)])
   two = guess("box was over", 2)
-  expect is_possible(example_office(), entered, [two, guess("box was over", 1)])
-  expect not is_possible(example_office(), entered, [two, two])
+  office = example_office()
+  expect negative_figure(office, entered, [two, guess("box was over", 1)]) is none
+  expect negative_figure(office, entered, [two, two]) is some((0, figure))
+    and office.figures[figure].name == "voted"
+  expect negative_figure(office, entered, [two, two, guess("box was under", 1)]) is none
 }

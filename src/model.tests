@@ -127,14 +127,10 @@ fn balances_without(office: Rules, entered: Counts, guesses: [Guess], style: Siz
   }
 
   for (term, ballots) in errors {
-    if term.sign is :plus { values[term.figure] -= ballots }
+    values[term.figure] += if term.sign is :plus { -ballots } else { ballots }
   }
 
   if values.any(value => value < 0) { return false }
-  for (term, ballots) in errors {
-    if term.sign is :minus { values[term.figure] += ballots }
-  }
-
   office.equations.all(equation => add_up(equation.left, values) == add_up(equation.right, values))
 }
 

@@ -29,6 +29,7 @@ pub fn Moves.new(office: Rules, style: Style, noted: [Int]) -> Moves {
   var all = List<Move>()
   for id, mistake in office.mistakes {
     for ballots in Set.of(mistake.amounts.map(amount => amount.ballots_in(style))) {
+      if ballots == 0 { continue }  // All of an empty pile is no mistake.
       effect = effect_of(office, mistake.errors, ballots)
       may_fit_notes = mistake.incident is some(incident) and ballots <= noted[incident]
       move = Move { mistake: id, ballots, may_fit_notes, effect }

@@ -1,13 +1,15 @@
 // Finds the simplest combinations of known mistakes that would explain a style's gaps.
 //
 // Some mistake has to account for the first open gap, so only those that affect it are tried. A
-// mistake between two styles brings the second style in, and then its gaps have to close too.
+// mistake between two styles brings the second style in, and then its gaps have to close too. If
+// the gaps close but a figure would have been below zero, some other mistake has to have left that
+// figure too low, so those are tried next.
 import ./balance
 import ./counts { Counts, StyleId }
 import ./evidence
 import ./explanation { Explanation, Guess, SortKey, max_mistakes }
 import ./moves { Gaps, Move, Moves, is_zero, subtract }
-import ./rules { Rules }
+import ./rules { FigureId, Rules }
 
 pub type Search {
   pub readonly office: read Rules,
@@ -24,6 +26,9 @@ data Attempt {
   mistakes_left: Int,
   unnoted_left: Int,  // how many more of them may be moves that no note could fit
 }
+
+// Why an attempt isn't an explanation yet.
+type Flaw = gap_in(equation: Size) | negative(FigureId)
 
 pub fn Search.new(office: Rules, entered: Counts) -> Search {
   gaps = entered.styles.map(style => office.equations.map(equation => balance.gap(equation, style)))
@@ -85,21 +90,17 @@ fn Search.rank(self, found: Explanation) -> (Int, Int, Int, List<SortKey>) {
 
 // Adds every way to finish an attempt to `found`.
 fn Search.extend(self, attempt: Attempt, edit found: Set<List<Guess>>) {
-  style = attempt.open_styles().first() else {
-    if explanation.is_possible(@office, @entered, attempt.guesses) {
-      found.add(attempt.guesses.sorted_by(guess => guess.sort_key()))
-    }
-
+  (style, flaw) = @first_flaw(attempt) else {
+    found.add(attempt.guesses.sorted_by(guess => guess.sort_key()))
     return
   }
 
   if attempt.mistakes_left == 0 { return }
 
   gaps = @remaining_gaps(attempt, style)
-  equation = gaps.find_where(gap => gap != 0) else panic("an open style has a gap")
   for move in @moves[style].all {
     unnoted_left = attempt.unnoted_left - (if move.may_fit_notes { 0 } else { 1 })
-    if move.effect[equation] == 0 or unnoted_left < 0 { continue }
+    if not @may_mend(move, flaw) or unnoted_left < 0 { continue }
     rest = subtract(gaps, move.effect)
     if not @moves[style].can_close(rest, attempt.mistakes_left - 1) { continue }
 
@@ -110,6 +111,26 @@ fn Search.extend(self, attempt: Attempt, edit found: Set<List<Guess>>) {
       @extend(next, edit found)
     } else {
       @extend_to_partners(next, style, move, edit found)
+    }
+  }
+}
+
+fn Search.first_flaw(self, attempt: Attempt) -> (StyleId, Flaw)? {
+  for style, gaps in attempt.remaining {
+    if gaps.find_where(gap => gap != 0) is some(equation) { return (style, :gap_in(equation)) }
+  }
+
+  (style, figure) = try explanation.negative_figure(@office, @entered, attempt.guesses)
+  (style, :negative(figure))
+}
+
+fn Search.may_mend(self, move: Move, flaw: Flaw) -> Bool {
+  match flaw {
+    :gap_in(equation) => move.effect[equation] != 0
+    :negative(figure) => {
+      mistake = @office.mistakes[move.mistake]
+      errors = if move.is_other_style { mistake.other_errors } else { mistake.errors }
+      errors.any(error => error.figure == figure and error.sign is :minus)
     }
   }
 }

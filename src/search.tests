@@ -1,4 +1,6 @@
+import ./counts_file
 import ./helpers { example_counts, example_office, guess, style_text }
+import ./rules_file
 
 // Explains the first style.
 fn explanations(parts: [Text]) -> List<List<Guess>> {
@@ -62,4 +64,44 @@ test "a longer explanation is offered first if the notes cover more of it" {
   expect explanations([short, "note: 1 jam"]) == [miscount]
   expect explanations([short, "note: 2 jam"])
     == [[guess("scanned twice", 1), guess("emergency bin", 1)], miscount]
+}
+
+// Explains the first style, under rules of the test's own.
+fn explanations_under(rules_text: Str, counts_text: Str) -> List<List<Guess>> {
+  office = rules_file.parse(rules_text)
+  entered = counts_file.parse(office, counts_text)
+  Search.new(office, entered).explain(0).map(found => found.guesses)
+}
+
+test "a pile may have gained more ballots than were entered, if it was undercounted too" {
+  office = """
+    total scanned: Scanner total
+    pile voted: Ballot box
+    equation Scanner: scanned = voted
+    mistake: Misfiled
+      too low: voted
+      too high in other style: voted
+      ballots: 3
+    mistake: Undercounted
+      too low: voted
+    """
+  entered = "style: A\nscanned: 0\nvoted: 2\nstyle: B\nscanned: 10\nvoted: 7"
+  misfiled = Guess { mistake: 0, ballots: 3, style: 1, other_style: 0 }
+  expect explanations_under(office, entered)
+    == [[misfiled, Guess { mistake: 1, ballots: 1, style: 0 }]]
+}
+
+test "a mistake that changes no gap is added if another is impossible without it" {
+  office = """
+    total given: Ballots given
+    pile voted: Ballot box
+    pile spoiled: Spoiled ballots
+    equation Supply: given = voted + spoiled
+    mistake: Overcounted
+      too high: spoiled
+    mistake: Never recorded
+      too low: given, spoiled
+    """
+  expect explanations_under(office, "style: A\ngiven: 4\nvoted: 5\nspoiled: 0")
+    == [[Guess { mistake: 0, ballots: 1, style: 0 }, Guess { mistake: 1, ballots: 1, style: 0 }]]
 }
