@@ -11,13 +11,13 @@
 1. The sheet shows my counts as I entered them. Nothing is changed to make it balance.
 2. The sheet says "balanced" only if every equation holds in every style. A surplus in one style never cancels a shortage in another, and an explanation never makes the sheet balance.
 3. Every explanation is labeled as unconfirmed.
-4. An explanation is one to three known mistakes, and closes every equation of every style that it names, exactly.
+4. An explanation is one to three known mistakes, each of at least one ballot. It closes every equation of every style that it names, exactly, and leaves no figure below zero.
 5. If up to three known mistakes would explain a style's gaps, I'm given an explanation.
 6. A count that I left out, entered twice or didn't write as a number is refused. It's never taken as zero.
 
 ## Other rules
 - The same mistake may appear more than once in an explanation, and counts toward the three each time.
-- No explanation says that a figure should have been below zero. Its mistakes count together, so one may make a figure too high by more than was entered if another leaves it too low.
+- An explanation's mistakes count together, so one may make a figure too high by more than was entered if another leaves it too low.
 - A longer explanation is offered only if it has fewer mistakes without a note than every shorter one, even with `--all`.
 - Explanations are ordered by the fewest mistakes without a note, then the fewest mistakes, then the most styles settled, and then the order of the rules file.
 - A noted ballot supports one mistake within an explanation. Separate explanations may each rely on the same note.

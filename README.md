@@ -77,7 +77,7 @@ Each `style` needs every pile and total, in digits alone. A `note` has a number 
 ## What's proved, and what isn't
 **Proved,** of the figures and equations once they've been read:
 - The result line says "balanced", and a printed sheet's exit code is 0, exactly when every equation holds in every style. So neither another style's surplus nor an explanation can make the sheet balance.
-- The check on explanations accepts exactly those that are one to three known mistakes, and close every equation of every style that they name.
+- The check on explanations accepts exactly those that are one to three known mistakes of at least one ballot each, close every equation of every style that they name, and leave no figure below zero.
 
 **Checked on every run:** each explanation goes through that check before it's shown. If one failed, the program would stop without printing a sheet. The runtime also lets the program read only its two files, and write to none.
 

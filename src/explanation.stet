@@ -67,10 +67,18 @@ pub spec fn closes(office: Rules, entered: Counts, guesses: [Guess], style: Styl
   }
 }
 
+// No figure of the style would have been below zero, had the guessed mistakes not been made.
+spec fn is_possible(office: Rules, entered: Counts, guesses: [Guess], style: StyleId) -> Bool {
+  entered.styles.get(style) is some(found) and every figure, value in found.values {
+    value - guesses.sum(guess => exact_error(office, guess, style, figure)) >= 0
+  }
+}
+
 // The rules list this mistake, with this many ballots and this many styles.
 spec fn is_listed(office: Rules, entered: Counts, guess: Guess) -> Bool {
   office.mistakes.get(guess.mistake) is some(mistake)
     and entered.styles.get(guess.style) is some(style)
+    and guess.ballots >= 1
     and (guess.other_style is none) == mistake.other_errors.is_empty()
     and guess.other_style != some(guess.style)
     and any amount in mistake.amounts {
@@ -85,8 +93,9 @@ pub spec fn explains(office: Rules, entered: Counts, guesses: [Guess]) -> Bool {
   1 <= guesses.size <= 3 and every guess in guesses {
     is_listed(office, entered, guess)
       and closes(office, entered, guesses, guess.style)
+      and is_possible(office, entered, guesses, guess.style)
       and (if guess.other_style is some(other) {
-        closes(office, entered, guesses, other)
+        closes(office, entered, guesses, other) and is_possible(office, entered, guesses, other)
       } else {
         true
       })
@@ -98,8 +107,8 @@ pub fn is_exact(office: Rules, entered: Counts, guesses: [Guess]) -> Bool {
 
   1 <= guesses.size <= max_mistakes and guesses.all(guess => {
     is_known(office, entered, guess)
-      and is_closed(office, entered, guesses, guess.style)
-      and (guess.other_style is not some(other) or is_closed(office, entered, guesses, other))
+      and is_settled(office, entered, guesses, guess.style)
+      and (guess.other_style is not some(other) or is_settled(office, entered, guesses, other))
   })
 }
 
@@ -107,9 +116,14 @@ fn is_known(office: Rules, entered: Counts, guess: Guess) -> Bool {
   claim result == is_listed(office, entered, guess)
 
   mistake = office.mistakes[guess.mistake]
-  if guess.other_style == some(guess.style) { return false }
+  if guess.ballots == 0 or guess.other_style == some(guess.style) { return false }
   if mistake.has_two_styles() != (guess.other_style is not none) { return false }
   mistake.amounts.any(amount => amount.ballots_in(entered.styles[guess.style]) == guess.ballots)
+}
+
+fn is_settled(office: Rules, entered: Counts, guesses: [Guess], style: StyleId) -> Bool {
+  is_closed(office, entered, guesses, style)
+    and negative_figure(office, entered, guesses, style) is none
 }
 
 fn is_closed(office: Rules, entered: Counts, guesses: [Guess], style: StyleId) -> Bool {
@@ -162,13 +176,16 @@ pub fn errors_in(office: Rules, guess: Guess, style: StyleId) -> [Term] {
 
 // Finds a figure that would have been below zero, had the guessed mistakes not been made. Only
 // their net effect counts, since a pile can gain three stray ballots and then be counted as two.
-pub fn negative_figure(office: Rules, entered: Counts, guesses: [Guess]) -> (StyleId, FigureId)? {
-  for style in guesses.flat_map(guess => guess.styles()) {
-    for figure, value in entered.styles[style].values {
-      if value < guesses.sum(guess => error(office, guess, style, figure)) {
-        return (style, figure)
-      }
-    }
+pub fn negative_figure(
+  office: Rules,
+  entered: Counts,
+  guesses: [Guess],
+  style: StyleId,
+) -> FigureId? {
+  claim (result is none) == is_possible(office, entered, guesses, style)
+
+  for figure, value in entered.styles[style].values {
+    if value < guesses.sum(guess => error(office, guess, style, figure)) { return figure }
   }
 
   none

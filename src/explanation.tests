@@ -33,11 +33,20 @@ test "an explanation is one to three of the known mistakes" {
 }
 
 test "a pile can't be overcounted by more than it holds" {
-  entered = example_counts([style_text("A", voted: 3)])
-  two = guess("box was over", 2)
-  office = example_office()
-  expect negative_figure(office, entered, [two, guess("box was over", 1)]) is none
-  expect negative_figure(office, entered, [two, two]) is some((0, figure))
-    and office.figures[figure].name == "voted"
-  expect negative_figure(office, entered, [two, two, guess("box was under", 1)]) is none
+  enough = style_text("A", checkins: 10, scanned: 0, voted: 4, unused: 190)
+  too_few = style_text("A", checkins: 9, scanned: 0, voted: 3, unused: 191)
+  (two, rescanned) = (guess("box was over", 2), guess("scanned twice", 1))
+  expect accepts([enough], [two, two])
+  expect accepts([enough], [guess("box was over", 5), guess("box was under", 1)])
+
+  // These close every equation, but the box would have held -1 ballots.
+  guesses = [two, two, rescanned]
+  expect is_closed(example_office(), example_counts([too_few]), guesses, 0)
+  expect not accepts([too_few], guesses)
+}
+
+test "a mistake involves at least one ballot" {
+  empty_bin = style_text("A", checkins: 63, voted: 61, emergency: 0, unused: 137)
+  expect accepts([empty_bin], [guess("box was over", 1)])
+  expect not accepts([empty_bin], [guess("box was over", 1), guess("scanned later", 0)])
 }

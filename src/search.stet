@@ -120,8 +120,13 @@ fn Search.first_flaw(self, attempt: Attempt) -> (StyleId, Flaw)? {
     if gaps.find_where(gap => gap != 0) is some(equation) { return (style, :gap_in(equation)) }
   }
 
-  (style, figure) = try explanation.negative_figure(@office, @entered, attempt.guesses)
-  (style, :negative(figure))
+  for style, _ in attempt.remaining {
+    if explanation.negative_figure(@office, @entered, attempt.guesses, style) is some(figure) {
+      return (style, :negative(figure))
+    }
+  }
+
+  none
 }
 
 fn Search.may_mend(self, move: Move, flaw: Flaw) -> Bool {
