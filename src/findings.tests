@@ -1,7 +1,8 @@
-// Makes the example's mistakes on a day that balances, and looks at what the poll workers get.
+// Makes known mistakes on a day that balances, and looks at what the poll workers get.
 import random { Rng }
 import ./counts { Count, Style }
 import ./helpers { example_counts, example_office }
+import ./made_up
 import ./recount
 import ./rules { Term }
 
@@ -51,4 +52,100 @@ test "after up to three known mistakes, each gap gets an explanation and a recou
       expect piles.any(check => check.style == finding.style)
     }
   }
+}
+
+// A day on which the example's equations hold, and piles are often empty.
+fn quiet_style(edit rng: Rng, name: Str) -> Text {
+  (voted, emergency, provisional) = (rng.below(3), rng.below(2), rng.below(2))
+  (spoiled, walkout, unused) = (rng.below(2), rng.below(2), rng.below(3))
+  checkins = voted + emergency + provisional + walkout
+  """
+    style: {name}
+    received: {checkins + spoiled + unused}
+    checkins: {checkins}
+    scanned: {voted}
+    voted: {voted}
+    emergency: {emergency}
+    provisional: {provisional}
+    spoiled: {spoiled}
+    unused: {unused}
+    note: {spoiled} spoil in {name}
+    note: {walkout} walkout in {name}
+    """
+}
+
+// Makes one to three mistakes of any kind at once. Returns none if nobody could have entered the
+// result: a figure is below zero, or an `all` mistake isn't as large as what was entered.
+fn with_mistakes(edit rng: Rng, office: Rules, truth: Counts) -> Counts? {
+  var values = truth.styles.map(style => style.values.map(value => Int(value)))
+  var whole_piles = List<(Int, Int, Int)>()
+  for _ in 0..1 + rng.below(3) {
+    mistake = office.mistakes[rng.below(office.mistakes.size)]
+    styles = rng.sample(List.filled_by(values.size, id => id), 2)
+    ballots = match mistake.amounts[rng.below(mistake.amounts.size)] {
+      :exactly(listed) => Int(listed)
+      :all_of(figure) => {
+        size = 1 + rng.below(3)
+        whole_piles.push((styles[0], figure, size))
+        size
+      }
+    }
+
+    for side, errors in [mistake.errors, mistake.other_errors] {
+      for error in errors {
+        values[styles[side]][error.figure] += if error.sign is :plus { ballots } else { -ballots }
+      }
+    }
+  }
+
+  if whole_piles.any(((style, figure, size)) => values[style][figure] != size) { return none }
+
+  var day = truth
+  for id, row in values {
+    for figure, value in row { day.styles[id].values[figure] = try Count.of(value) }
+  }
+
+  day
+}
+
+// Returns how many styles with gaps it looked at.
+fn check_mistakes_on(edit rng: Rng, office: Rules, truth: Counts) -> Int {
+  expect collect(office, truth, none).is_empty()
+  var checked = 0
+  for _ in 0..20 {
+    day = with_mistakes(edit rng, office, truth) else continue
+    for finding in collect(office, day, 1) {
+      expect finding.explanations.size == 1
+      checked += 1
+    }
+  }
+
+  checked
+}
+
+fn check_quiet_day(seed: Int) -> Int {
+  var rng = random.new(seed), parts = List<Text>()
+  for name in ["A", "B", "C"] { parts.push(quiet_style(edit rng, name)) }
+  check_mistakes_on(edit rng, example_office(), example_counts(parts))
+}
+
+fn check_made_up_day(seed: Int) -> Int {
+  var rng = random.new(seed), truth = Counts {}
+  office = made_up.random_rules(edit rng)
+  while truth.styles.size < 3 {
+    style = made_up.random_counts(edit rng).styles[0]
+    if balance.is_balanced(office, style) { truth.styles.push(style) }
+  }
+
+  check_mistakes_on(edit rng, office, truth)
+}
+
+test "mistakes on tiny piles are explained, whatever the rules" (seed: Int) {
+  _ = check_quiet_day(seed)
+  _ = check_made_up_day(seed)
+}
+
+test "the mistakes on tiny piles leave plenty of gaps to explain" {
+  expect List.filled_by(100, seed => seed).sum(seed => check_quiet_day(seed)) >= 1_000
+  expect List.filled_by(1_000, seed => seed).sum(seed => check_made_up_day(seed)) >= 5_000
 }

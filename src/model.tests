@@ -1,73 +1,16 @@
 // Compares the search with a slow model that tries every combination, on made-up rules and counts.
 // The model shares only the data types with the program.
-import random { Rng }
-import ./counts { Counts, Note, Style }
+import random
+import ./counts { Counts, Note }
 import ./explanation { Guess }
-import ./rules { Equation, Figure, Mistake, Rules, Sign, Term }
+import ./made_up { random_counts, random_rules }
+import ./rules { Rules, Term }
 import ./search { Search }
-
-const figure_count = 4
-
-fn random_terms(edit rng: Rng, count: Size) -> List<Term> {
-  var terms = List<Term>()
-  for figure in rng.sample(List.filled_by(figure_count, id => id), count) {
-    sign: Sign = if rng.chance(0.5) { :plus } else { :minus }
-    terms.push(Term { sign, figure })
-  }
-
-  terms
-}
-
-fn random_rules(edit rng: Rng) -> Rules {
-  var office = Rules {}
-  for id in 0..figure_count {
-    office.figures.push(Figure { kind: :pile, name: "f{id}", label: "" })
-  }
-
-  for _ in 0..1 + rng.below(3) {
-    terms = random_terms(edit rng, 2 + rng.below(2))
-    office.equations.push(Equation { label: "", left: terms[..1], right: terms[1..] })
-  }
-
-  for _ in 0..2 + rng.below(3) {
-    var mistake = Mistake { label: "", errors: random_terms(edit rng, 1 + rng.below(2)) }
-    mistake.amounts.push(:exactly(1))
-    if rng.chance(0.6) { mistake.incident = rng.below(2) }
-    match rng.below(5) {
-      0 | 1 => mistake.other_errors = random_terms(edit rng, 1)
-      2 => mistake.amounts.push(:all_of(rng.below(figure_count)))
-      3 => mistake.amounts.push(:exactly(2))
-      else => {}
-    }
-
-    office.mistakes.push(mistake)
-  }
-
-  office
-}
-
-// The counts are tiny, so that gaps often match and piles are often too small to blame.
-fn random_counts(edit rng: Rng) -> Counts {
-  var entered = Counts {}
-  for id in 0..1 + rng.below(4) {
-    var style = Style { name: "{id}", values: [] }
-    for _ in 0..figure_count { style.values.push(rng.below(3)) }
-    entered.styles.push(style)
-  }
-
-  for _ in 0..rng.below(4) {
-    var note = Note { incident: rng.below(2), ballots: 1 + rng.below(2), style: none, text: "" }
-    if rng.chance(0.5) { note.style = rng.below(entered.styles.size) }
-    entered.notes.push(note)
-  }
-
-  entered
-}
 
 fn every_guess(office: Rules, entered: Counts) -> List<Guess> {
   var guesses = List<Guess>()
   for mistake, known in office.mistakes {
-    for ballots in 1..=2 {
+    for ballots in 1..=6 {
       for style, found in entered.styles {
         is_listed = known.amounts.any(amount => match amount {
           :exactly(count) => count == ballots
@@ -156,11 +99,26 @@ fn fewest_unnoted(office: Rules, notes: [Note], guesses: [Guess], needs: [Int]) 
 // An explanation, and how many of its mistakes have no note.
 data Scored { guesses: List<Guess>, unnoted: Int }
 
-// Returns the length of each explanation that was compared.
-fn compare_with_model(seed: Int) -> List<Int> {
-  var rng = random.new(seed), lengths = List<Int>()
-  office = random_rules(edit rng)
-  entered = random_counts(edit rng)
+// The order that NOTES.md gives for explanations.
+fn rank(
+  office: Rules,
+  entered: Counts,
+  one: Scored,
+) -> (Int, Int, Int, List<(Int, Int, Int, Int)>) {
+  settled = List.filled_by(entered.styles.size, id => id).count(id => {
+    involves(one.guesses, id) and not balances_without(office, entered, [], id)
+  })
+
+  in_rules = one.guesses.map(guess => {
+    (Int(guess.mistake), Int(guess.ballots), Int(guess.style), Int(guess.other_style else 0))
+  })
+
+  (one.unnoted, one.guesses.size, -settled, in_rules)
+}
+
+// Returns the explanations that were compared.
+fn compare_with_model(office: Rules, entered: Counts) -> List<List<Guess>> {
+  var compared = List<List<Guess>>()
   styles = List.filled_by(entered.styles.size, id => id)
   exact = every_combination(every_guess(office, entered)).filter(guesses => {
     styles.all(id => not involves(guesses, id) or balances_without(office, entered, guesses, id))
@@ -182,20 +140,27 @@ fn compare_with_model(seed: Int) -> List<Int> {
 
     found =
       searcher.explain(style).map(one => Scored { guesses: one.guesses, unnoted: one.unnoted() })
-    expect found.size == expected.size
-    expect Set.of(found) == Set.of(expected)
-    expect found.map(one => (one.unnoted, one.guesses.size)).is_sorted()
-    lengths += found.map(one => Int(one.guesses.size))
+    expect found == expected.sorted_by(one => rank(office, entered, one))
+    compared += found.map(one => one.guesses)
   }
 
-  lengths
+  compared
 }
 
-test "the search finds what the model finds" (seed: Int) { _ = compare_with_model(seed) }
+test "the search finds what the model finds, in the same order" (seed: Int) {
+  var rng = random.new(seed)
+  office = random_rules(edit rng)
+  _ = compare_with_model(office, random_counts(edit rng))
+}
 
 test "the made-up cases reach explanations of every length" {
   var lengths = List<Int>()
-  for seed in 0..2_000 { lengths += compare_with_model(seed) }
+  for seed in 0..2_000 {
+    var rng = random.new(seed)
+    office = random_rules(edit rng)
+    lengths += compare_with_model(office, random_counts(edit rng)).map(guesses => Int(guesses.size))
+  }
+
   for length in 1..=3 {
     expect lengths.count(each_length => each_length == length) >= 50
   }

@@ -1,0 +1,76 @@
+// Makes up rules and counts, for the tests that need more kinds of them than the example has.
+import random { Rng }
+import ./counts { Counts, Note, Style }
+import ./rules { Equation, Figure, Kind, Mistake, Rules, Sign, Term }
+
+// The last incident is in no equation, so its notes needn't name a style.
+const kinds: List<Kind> = [:total, :pile, :pile, :incident, :incident]
+const figures_in_terms = 4
+const first_incident = 3
+
+fn random_terms(edit rng: Rng, count: Size) -> List<Term> {
+  var terms = List<Term>()
+  for figure in rng.sample(List.filled_by(figures_in_terms, id => id), count) {
+    sign: Sign = if rng.chance(0.5) { :plus } else { :minus }
+    terms.push(Term { sign, figure })
+  }
+
+  terms
+}
+
+pub fn random_rules(edit rng: Rng) -> Rules {
+  var office = Rules {}
+  for id, kind in kinds {
+    office.figures.push(Figure { kind, name: "f{id}", label: "Figure{id}" })
+  }
+
+  for id in 0..1 + rng.below(3) {
+    terms = random_terms(edit rng, 2 + rng.below(2))
+    office.equations.push(Equation { label: "Equation{id}", left: terms[..1], right: terms[1..] })
+  }
+
+  for id in 0..2 + rng.below(3) {
+    var mistake = Mistake { label: "Mistake{id}", errors: random_terms(edit rng, 1 + rng.below(2)) }
+    mistake.amounts.push(:exactly(1))
+    if rng.chance(0.6) { mistake.incident = first_incident + rng.below(2) }
+    if rng.chance(0.4) {
+      mistake.other_errors = random_terms(edit rng, 1 + rng.below(2))
+    }
+
+    if rng.chance(0.4) { mistake.amounts.push(:exactly(2 + rng.below(2))) }
+    if rng.chance(0.4) and mistake.other_errors.is_empty() {
+      mistake.amounts.push(:all_of(rng.below(figures_in_terms)))
+    }
+
+    office.mistakes.push(mistake)
+  }
+
+  office
+}
+
+// The counts are tiny, so that gaps often match and piles are often too small to blame.
+pub fn random_counts(edit rng: Rng) -> Counts {
+  var entered = Counts {}
+  for id in 0..1 + rng.below(4) {
+    var style = Style { name: "S{id}", values: [] }
+    for kind in kinds {
+      style.values.push(if kind is :incident { 0 } else { rng.below(3) })
+    }
+
+    entered.styles.push(style)
+  }
+
+  for _ in 0..rng.below(4) {
+    incident = first_incident + rng.below(2)
+    var note = Note { incident, ballots: 1 + rng.below(2), style: none, text: "" }
+    if incident < figures_in_terms or rng.chance(0.3) {
+      style = rng.below(entered.styles.size)
+      note.style = style
+      entered.styles[style].values[incident] += note.ballots
+    }
+
+    entered.notes.push(note)
+  }
+
+  entered
+}
