@@ -25,7 +25,8 @@ pub fn random_rules(edit rng: Rng) -> Rules {
   }
 
   for id in 0..1 + rng.below(3) {
-    terms = random_terms(edit rng, 2 + rng.below(2))
+    var terms = random_terms(edit rng, 2 + rng.below(2))
+    (terms[0].sign, terms[1].sign) = (:plus, :plus)  // A side can't begin with a minus.
     office.equations.push(Equation { label: "Equation{id}", left: terms[..1], right: terms[1..] })
   }
 
@@ -73,4 +74,64 @@ pub fn random_counts(edit rng: Rng) -> Counts {
   }
 
   entered
+}
+
+fn side_text(office: Rules, terms: [Term]) -> Text {
+  terms
+    .map(term => "{if term.sign is :plus { "+" } else { "-" }} {office.figures[term.figure].name}")
+    .join(" ")
+    .trim_prefix("+ ")
+}
+
+fn errors_text(office: Rules, errors: [Term], suffix: Str) -> Text {
+  var text = ""
+  for (sign, key) in [(Sign.plus, "too high"), (Sign.minus, "too low")] {
+    names = errors.filter(term => term.sign == sign).map(term => office.figures[term.figure].name)
+    if not names.is_empty() { text.add("  {key}{suffix}: {names.join(", ")}\n") }
+  }
+
+  text
+}
+
+pub fn rules_text(office: Rules) -> Text {
+  var text = ""
+  for figure in office.figures {
+    text.add("{figure.kind.name} {figure.name}: {figure.label}\n")
+  }
+
+  for equation in office.equations {
+    (left, right) = (side_text(office, equation.left), side_text(office, equation.right))
+    text.add("equation {equation.label}: {left} = {right}\n")
+  }
+
+  for mistake in office.mistakes {
+    amounts = mistake.amounts.map(amount => match amount {
+      :exactly(ballots) => "{ballots}"
+      :all_of(figure) => "all {office.figures[figure].name}"
+    })
+
+    text.add("mistake: {mistake.label}\n  ballots: {amounts.join(", ")}\n")
+    text.add(errors_text(office, mistake.errors, ""))
+    text.add(errors_text(office, mistake.other_errors, " in other style"))
+    if mistake.incident is some(id) { text.add("  fits note: {office.figures[id].name}\n") }
+  }
+
+  text
+}
+
+pub fn counts_text(office: Rules, entered: Counts) -> Text {
+  var text = ""
+  for style in entered.styles {
+    text.add("style: {style.name}\n")
+    for id, figure in office.figures {
+      if figure.kind is not :incident { text.add("{figure.name}: {style.values[id]}\n") }
+    }
+  }
+
+  for note in entered.notes {
+    place = if note.style is some(id) { " in {entered.styles[id].name}" } else { "" }
+    text.add("note: {note.ballots} {office.figures[note.incident].name}{place}\n")
+  }
+
+  text
 }

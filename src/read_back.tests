@@ -1,0 +1,177 @@
+// Writes made-up rules and counts as files, and reads the sheet as a poll worker would, comparing
+// it with what went into them. The arithmetic here shares nothing with the program.
+import random
+import ./counts { Count, Counts }
+import ./counts_file
+import ./findings
+import ./made_up
+import ./rules { Rules, Term }
+import ./rules_file
+import ./sheet
+
+data Day { office: Rules, entered: Counts, printed: Text }
+
+// Now and then, a figure is `large`.
+fn made_up_day(seed: Int, large: Count) -> Day {
+  var rng = random.new(seed)
+  office = made_up.random_rules(edit rng)
+  var entered = made_up.random_counts(edit rng)
+  for edit style in entered.styles {
+    if rng.chance(0.2) { style.values[rng.below(3)] = large }
+  }
+
+  read_rules = rules_file.parse(made_up.rules_text(office))
+  read_counts = counts_file.parse(read_rules, made_up.counts_text(office, entered))
+  open = findings.collect(read_rules, read_counts, 5)
+  Day { office, printed: sheet.render(read_rules, read_counts, open), entered }
+}
+
+// Splits a text before each line that's indented by `indent` or less.
+fn blocks(text: Str, indent: Size) -> List<Text> {
+  var found = List<Text>()
+  for line in text.lines() {
+    if line.is_empty() { continue }
+    if not line.starts_with(" ".repeat(indent + 1)) { found.push("") }
+    found[found.size - 1].add("{line}\n")
+  }
+
+  found
+}
+
+fn squeezed(text: Str) -> Text { text.words().list().join(" ") }
+
+fn add_up(terms: [Term], values: [Int]) -> Int {
+  terms.sum(term => if term.sign is :plus { values[term.figure] } else { -values[term.figure] })
+}
+
+fn balances(office: Rules, values: [Int]) -> Bool {
+  office.equations.all(equation => add_up(equation.left, values) == add_up(equation.right, values))
+}
+
+fn Day.values(self) -> List<List<Int>> {
+  @entered.styles.map(style => style.values.map(value => Int(value)))
+}
+
+fn working(terms: [Term], values: [Int]) -> Text {
+  parts = terms.map(term => {
+    "{if term.sign is :plus { "+" } else { "-" }} f{term.figure} {values[term.figure]}"
+  })
+
+  "{add_up(terms, values)} = {parts.join(" ").trim_prefix("+ ")}"
+}
+
+// What a style's section says before any explanation.
+fn expected_section(office: Rules, id: Int, values: [Int]) -> List<Text> {
+  var expected = List<Text>()
+  expected.push("STYLE S{id}: {if balances(office, values) { "" } else { "NOT " }}BALANCED")
+  for figure, source in ["record", "hand count", "hand count", "notes"] {
+    is_used = office.equations.any(one => (one.left + one.right).any(term => term.figure == figure))
+    if source != "notes" or is_used {
+      expected.push("f{figure} {values[figure]} {source} Figure{figure}")
+    }
+  }
+
+  for equation in office.equations {
+    gap = add_up(equation.left, values) - add_up(equation.right, values)
+    status = if gap == 0 { "holds" } else { "OFF BY {gap.abs()}" }
+    sides = "{working(equation.left, values)} {working(equation.right, values)}"
+    expected.push("{equation.label}: {status} {sides}")
+  }
+
+  expected
+}
+
+fn check_counts_and_verdicts(day: Day) {
+  sections = blocks(day.printed, 0).filter(section => section.starts_with("STYLE"))
+  expect sections.size == day.entered.styles.size
+
+  var open = List<Text>()
+  for id, values in day.values() {
+    expected = expected_section(day.office, id, values)
+    found = blocks(sections[id], 2).map(block => squeezed(block))
+    expect found.first_items(expected.size) == expected
+    expect (found.size == expected.size) == balances(day.office, values)
+    if not balances(day.office, values) { open.push("S{id}") }
+  }
+
+  verdict = match open.size {
+    0 => "RESULT: BALANCED. Every equation holds in every style."
+    1 => "RESULT: NOT BALANCED. Gaps remain in style {open[0]}."
+    else => "RESULT: NOT BALANCED. Gaps remain in styles {open.join(", ")}."
+  }
+
+  expect day.printed.lines().filter(line => line.contains("RESULT")) == [verdict]
+  expect day.printed.count("BALANCED") == sections.size + 1
+}
+
+// Wherever a mistake is named, its entry has already said "unconfirmed", in any wording. Returns
+// how many entries name one.
+fn check_labels(day: Day) -> Int {
+  var entries = 0
+  for entry in blocks(day.printed, 2) {
+    (before, some(_)) = entry.cut_text("Mistake") else continue
+    expect before.lower_ascii().contains("unconfirmed")
+    entries += 1
+  }
+
+  entries
+}
+
+// Undoes what each explanation says is too high or too low. Returns how many there were.
+fn check_explanations(day: Day) -> Int {
+  var checked = 0
+  for section in blocks(day.printed, 0).filter(section => section.starts_with("STYLE")) {
+    for entry in blocks(section, 2).filter(entry => entry.contains("Mistake")) {
+      var values = day.values(), named = Set<Int>()
+      words = entry.words().map(word => word.trim_chars(ascii_set("',.:")))
+      for at in 0..words.size {
+        [figure, "in", "style", style, "is", ballots, "too", direction, ..] =
+          words[at..] else continue
+        (id, size) = (number_in(style), number_in(ballots))
+        expect size >= 1
+        values[id][number_in(figure)] += if direction == "high" { -size } else { size }
+        named.add(id)
+      }
+
+      expect 1 <= entry.count("Mistake") <= 3
+      expect named.any(id => section.starts_with("STYLE S{id}:"))
+      expect squeezed(entry).contains(" {named.keys().sorted().map(id => "S{id}").join(", ")}: - ")
+      for id in named {
+        expect balances(day.office, values[id]) and values[id].all(value => value >= 0)
+      }
+
+      checked += 1
+    }
+  }
+
+  checked
+}
+
+fn number_in(word: Str) -> Int {
+  word.trim_chars(ascii_set("fS")).to_int() else panic("a name ends with its number")
+}
+
+test "the sheet has the counts as entered, and true verdicts" (seed: Int, large: Count) {
+  check_counts_and_verdicts(made_up_day(seed, large))
+}
+
+test "a mistake is only ever named as unconfirmed" (seed: Int, large: Count) {
+  _ = check_labels(made_up_day(seed, large))
+}
+
+test "undoing a printed explanation balances its styles" (seed: Int, large: Count) {
+  _ = check_explanations(made_up_day(seed, large))
+}
+
+test "the made-up sheets have explanations, suspect piles and balanced results" {
+  var explanations = 0, labeled = 0, balanced = 0
+  for seed in 0..1_000 {
+    day = made_up_day(seed, 999_999_999)
+    check_counts_and_verdicts(day)
+    explanations += check_explanations(day)
+    labeled += check_labels(day)
+    if day.printed.contains("RESULT: BALANCED") { balanced += 1 }
+  }
+
+  expect explanations >= 500 and labeled - explanations >= 500 and balanced >= 10
+}
