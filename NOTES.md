@@ -24,6 +24,7 @@
 - A note without `in STYLE` belongs to no style, wherever it stands in the file, and can support a mistake in any. Repeated notes add up.
 - The piles to recount come from the explanations that are shown, likeliest first, and the smaller pile first in a tie. If they suspect no pile of a style that has gaps, the piles in its failing equations are listed last.
 - Records to check are listed in the same way, but those in the failing equations only if the style has no explanation.
+- A style's heading and an equation's "holds" or "OFF BY" line are never wrapped. A place with a colon in it is printed after `Place:`, so that it can't pass for a verdict.
 - The sheet says how far off a figure would be, and never prints a corrected count.
 - A count, or a style's notes of one incident, can be at most 999,999,999.
 - A figure appears at most once in an equation, and an equation has no constants.

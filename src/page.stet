@@ -8,10 +8,10 @@ pub type Page { pub readonly text: Text }
 
 pub fn Page.new() -> Page { Page { text: "" } }
 
-pub fn Page.heading(edit self, title: Str) {
-  @blank_line()
-  @paragraph(0, title)
-}
+pub fn Page.heading(edit self, title: Str) { @line("\n{title}") }
+
+// This isn't wrapped, however long it is, so that "NOT" can't be parted from "BALANCED".
+pub fn Page.line(edit self, words: Str) { @text.add("{words}\n") }
 
 pub fn Page.blank_line(edit self) { @text.add("\n") }
 

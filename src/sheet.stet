@@ -7,8 +7,6 @@ import ./page { Page }
 import ./recount { Check }
 import ./rules { Equation, Kind, Rules, Term }
 
-const balanced_verdict = "RESULT: BALANCED. Every equation holds in every style."
-
 const check_lists: List<(Kind, Text)> = [
   (:pile, "PILES TO RECOUNT FIRST"),
   (:total, "RECORDS TO CHECK"),
@@ -17,7 +15,10 @@ const check_lists: List<(Kind, Text)> = [
 pub fn render(office: Rules, entered: Counts, open: [Finding]) -> Text {
   var sheet = Page.new()
   sheet.paragraph(0, "RECONCILIATION SHEET")
-  if entered.place is some(place) { sheet.paragraph(0, place) }
+  if entered.place is some(place) {
+    // Without a label, a place such as "RESULT: BALANCED" would read as the sheet's own words.
+    sheet.item(0, if place.has(':') { "Place: " } else { "" }, place)
+  }
 
   for id, style in entered.styles {
     status = if balance.is_balanced(office, style) { "BALANCED" } else { "NOT BALANCED" }
@@ -31,7 +32,7 @@ pub fn render(office: Rules, entered: Counts, open: [Finding]) -> Text {
   }
 
   add_notes(edit sheet, office, entered)
-  sheet.heading(verdict(office, entered))
+  add_verdict(edit sheet, office, entered)
   for (kind, title) in check_lists {
     add_checks(edit sheet, office, entered, title, recount.plan(office, entered, open, kind))
   }
@@ -40,13 +41,19 @@ pub fn render(office: Rules, entered: Counts, open: [Finding]) -> Text {
 }
 
 // This isn't given the explanations, since they must have no say in it.
+fn add_verdict(edit sheet: Page, office: Rules, entered: Counts) {
+  sheet.blank_line()
+  sheet.item(0, verdict(office, entered), match balance.unbalanced_styles(office, entered) {
+    [] => "Every equation holds in every style."
+    unbalanced => "Gaps remain in {style_names(entered, unbalanced)}."
+  })
+}
+
 fn verdict(office: Rules, entered: Counts) -> Text {
-  claim (result == balanced_verdict) == balance.all_hold(office, entered)
+  claim (result == "RESULT: BALANCED. ") == balance.all_hold(office, entered)
 
-  unbalanced = balance.unbalanced_styles(office, entered)
-  if unbalanced.is_empty() { return balanced_verdict }
-
-  "RESULT: NOT BALANCED. Gaps remain in {style_names(entered, unbalanced)}."
+  is_balanced = balance.unbalanced_styles(office, entered).is_empty()
+  if is_balanced { "RESULT: BALANCED. " } else { "RESULT: NOT BALANCED. " }
 }
 
 fn style_names(entered: Counts, styles: [StyleId]) -> Text {
@@ -73,7 +80,7 @@ fn add_figures(edit sheet: Page, office: Rules, style: Style) {
 
 fn add_equation(edit sheet: Page, office: Rules, equation: Equation, style: Style) {
   gap = balance.gap(equation, style)
-  sheet.paragraph(2, "{equation.label}: {if gap == 0 { "holds" } else { "OFF BY {gap.abs()}" }}")
+  sheet.line("  {equation.label}: {if gap == 0 { "holds" } else { "OFF BY {gap.abs()}" }}")
   add_side(edit sheet, office, equation.left, style)
   add_side(edit sheet, office, equation.right, style)
 }

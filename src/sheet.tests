@@ -125,3 +125,22 @@ test "the sheet ends with what to recount and to check" {
 
     """)
 }
+
+test "a long name doesn't part NOT from BALANCED, or a gap from its size" {
+  name = "x".repeat(each(55..85))
+  text = sheet_for(small_rules.replace("Supply", name), "style: {name}\ngiven: 5\nvoted: 7")
+  expect text.contains("\nSTYLE {name}: NOT BALANCED\n")
+  expect text.contains("\n  {name}: OFF BY 2\n")
+}
+
+test "nothing that's typed in can pass for a verdict" {
+  typed = "{"x ".repeat(each(0..45))}{each("RESULT: BALANCED.", "STYLE A: BALANCED")}"
+  text = sheet_for(
+    small_rules.replace("Ballot box", typed),
+    "place: {typed}\nstyle: A\ngiven: 5\nvoted: 7\nnote: 1 jam: {typed}\nremark: {typed}",
+  )
+  expect text.lines()
+      .filter(line => not line.starts_with(" ") and line.contains("BALANCED"))
+      .filter(line => not line.starts_with("Place: "))
+    == ["STYLE A: NOT BALANCED", "RESULT: NOT BALANCED. Gaps remain in style A."]
+}
