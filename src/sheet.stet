@@ -1,18 +1,25 @@
 // Writes the reconciliation sheet.
+import unicode
 import ./balance
 import ./counts { Counts, Style, StyleId }
 import ./explanation { Explanation, Guess }
 import ./findings { Finding }
-import ./page { Page }
+import ./page { Page, has_in_order }
+import ./phrases
 import ./recount { Check }
-import ./rules { Equation, Kind, Rules, Term }
-
-const check_lists: List<(Kind, Text)> = [
-  (:pile, "PILES TO RECOUNT FIRST"),
-  (:total, "RECORDS TO CHECK"),
-]
+import ./rules { Equation, FigureId, Kind, Rules, Term }
 
 pub fn render(office: Rules, entered: Counts, open: [Finding]) -> Text {
+  // The sheet has the counts that were read, verdicts that are true of them, and an "unconfirmed"
+  // label for each explanation. This doesn't say what else it has.
+  claim has_in_order(
+    result.bytes,
+    phrases.of_sections(office, entered, open)
+      + [phrases.verdict(office, entered)]
+      + phrases.of_checks(recount.plan(office, entered, open, :pile))
+      + phrases.of_checks(recount.plan(office, entered, open, :total)),
+  )
+
   var sheet = Page.new()
   sheet.paragraph(0, "RECONCILIATION SHEET")
   if entered.place is some(place) {
@@ -20,40 +27,49 @@ pub fn render(office: Rules, entered: Counts, open: [Finding]) -> Text {
     sheet.item(0, if place.has(':') { "Place: " } else { "" }, place)
   }
 
-  for id, style in entered.styles {
-    status = if balance.is_balanced(office, style) { "BALANCED" } else { "NOT BALANCED" }
-    sheet.heading("STYLE {style.name}: {status}")
-    add_figures(edit sheet, office, style)
-    sheet.blank_line()
-    for equation in office.equations { add_equation(edit sheet, office, equation, style) }
-    if open.first_where(finding => finding.style == id) is some(finding) {
-      add_finding(edit sheet, office, entered, finding)
-    }
-  }
-
+  add_sections(edit sheet, office, entered, open)
   add_notes(edit sheet, office, entered)
   add_verdict(edit sheet, office, entered)
-  for (kind, title) in check_lists {
-    add_checks(edit sheet, office, entered, title, recount.plan(office, entered, open, kind))
-  }
-
+  piles = recount.plan(office, entered, open, :pile)
+  add_checks(edit sheet, office, entered, "PILES TO RECOUNT FIRST", piles)
+  records = recount.plan(office, entered, open, :total)
+  add_checks(edit sheet, office, entered, "RECORDS TO CHECK", records)
   sheet.text
 }
 
 // This isn't given the explanations, since they must have no say in it.
 fn add_verdict(edit sheet: Page, office: Rules, entered: Counts) {
-  sheet.blank_line()
-  sheet.item(0, verdict(office, entered), match balance.unbalanced_styles(office, entered) {
-    [] => "Every equation holds in every style."
-    unbalanced => "Gaps remain in {style_names(entered, unbalanced)}."
-  })
+  claim sheet.stated == old sheet.stated + [phrases.verdict(office, entered)]
+
+  unbalanced = balance.unbalanced_styles(office, entered)
+  if unbalanced.is_empty() {
+    sheet.state("\nRESULT: BALANCED. ")
+    sheet.finish_line("Every equation holds in every style.")
+  } else {
+    sheet.state("\nRESULT: NOT BALANCED. ")
+    sheet.finish_line("Gaps remain in {style_names(entered, unbalanced)}.")
+  }
 }
 
-fn verdict(office: Rules, entered: Counts) -> Text {
-  claim (result == "RESULT: BALANCED. ") == balance.all_hold(office, entered)
+fn add_sections(edit sheet: Page, office: Rules, entered: Counts, open: [Finding]) {
+  claim sheet.stated == old sheet.stated + phrases.of_sections(office, entered, open)
 
-  is_balanced = balance.unbalanced_styles(office, entered).is_empty()
-  if is_balanced { "RESULT: BALANCED. " } else { "RESULT: NOT BALANCED. " }
+  for id, style in entered.styles {
+    add_style(edit sheet, office, style)
+    if open.first_where(finding => finding.style == id) is some(finding) {
+      add_finding(edit sheet, office, entered, finding)
+    }
+  }
+}
+
+fn add_style(edit sheet: Page, office: Rules, style: Style) {
+  claim sheet.stated == old sheet.stated + phrases.of_style(office, style)
+
+  status = if balance.is_balanced(office, style) { "BALANCED" } else { "NOT BALANCED" }
+  sheet.state("\nSTYLE {style.name}: {status}\n")
+  add_figures(edit sheet, office, style)
+  sheet.blank_line()
+  for equation in office.equations { add_equation(edit sheet, office, equation, style) }
 }
 
 fn style_names(entered: Counts, styles: [StyleId]) -> Text {
@@ -67,20 +83,50 @@ table source(kind: Kind) -> Str {
   :incident => "notes"
 }
 
+// The columns are padded here and not by a library, so that the proof can follow each count.
 fn add_figures(edit sheet: Page, office: Rules, style: Style) {
-  var rows = List<List<Text>>()
+  claim sheet.stated == old sheet.stated + phrases.of_figures(office, style)
+
+  widths = column_widths(office, style)
+  for id in 0..office.figures.size { add_figure(edit sheet, office, style, id, widths) }
+}
+
+// The other incidents are only listed with the notes, since they can't affect the balance.
+fn is_shown(office: Rules, id: FigureId) -> Bool {
+  office.figures[id].kind is not :incident or office.is_in_an_equation(id)
+}
+
+data Widths { name: Int = 0, count: Int = 0, source: Int = 0 }
+
+fn column_widths(office: Rules, style: Style) -> Widths {
+  var widths = Widths {}
   for id, figure in office.figures {
-    // The other incidents are only listed with the notes, since they can't affect the balance.
-    if figure.kind is :incident and not office.is_in_an_equation(id) { continue }
-    rows.push([figure.name, "{style.values[id]}", source(figure.kind), figure.label])
+    if not is_shown(office, id) { continue }
+    widths.name = max(widths.name, unicode.display_width(figure.name))
+    widths.count = max(widths.count, "{style.values[id]}".size)
+    widths.source = max(widths.source, source(figure.kind).size)
   }
 
-  sheet.columns(2, rows, [:left, :right])
+  widths
+}
+
+fn add_figure(edit sheet: Page, office: Rules, style: Style, id: FigureId, widths: Widths) {
+  claim sheet.stated == old sheet.stated + phrases.of_figure(office, style, id)
+
+  if not is_shown(office, id) { return }
+
+  (figure, count) = (office.figures[id], style.values[id])
+  sheet.state("  {figure.name} ")
+  sheet.spaces(widths.name - unicode.display_width(figure.name) + widths.count - "{count}".size)
+  sheet.state(" {count}  ")
+  sheet.add("{source(figure.kind).pad_end(widths.source)}  {figure.label}\n")
 }
 
 fn add_equation(edit sheet: Page, office: Rules, equation: Equation, style: Style) {
+  claim sheet.stated == old sheet.stated + [phrases.equation_line(equation, style)]
+
   gap = balance.gap(equation, style)
-  sheet.line("  {equation.label}: {if gap == 0 { "holds" } else { "OFF BY {gap.abs()}" }}")
+  sheet.state("  {equation.label}: {if gap == 0 { "holds" } else { "OFF BY {gap.abs()}" }}\n")
   add_side(edit sheet, office, equation.left, style)
   add_side(edit sheet, office, equation.right, style)
 }
@@ -98,6 +144,8 @@ fn add_side(edit sheet: Page, office: Rules, terms: [Term], style: Style) {
 }
 
 fn add_finding(edit sheet: Page, office: Rules, entered: Counts, finding: Finding) {
+  claim sheet.stated == old sheet.stated + phrases.of_finding(finding)
+
   sheet.blank_line()
   if finding.explanations.is_empty() {
     sheet.paragraph(2, "No combination of up to three known mistakes closes these gaps.")
@@ -125,7 +173,8 @@ fn add_explanation(
 ) {
   subject = if found.guesses.size == 1 { "This" } else { "Together, these" }
   styles = style_names(entered, found.styles())
-  sheet.item(2, "{number}. ", "UNCONFIRMED. {subject} would leave no gap in {styles}:")
+  sheet.state("  {number}. UNCONFIRMED. ")
+  sheet.finish_line("{subject} would leave no gap in {styles}:")
   for at, guess in found.guesses {
     mistake = office.mistakes[guess.mistake]
     sheet.item(5, "- ", "{mistake.label} ({guess.ballots.with_noun("ballot", "ballots")})")
@@ -153,6 +202,8 @@ fn consequences(office: Rules, entered: Counts, guess: Guess) -> Text {
 }
 
 fn add_notes(edit sheet: Page, office: Rules, entered: Counts) {
+  claim sheet.stated == old sheet.stated
+
   if entered.notes.is_empty() and entered.remarks.is_empty() { return }
 
   sheet.heading("NOTES FROM THE DAY")
@@ -167,6 +218,8 @@ fn add_notes(edit sheet: Page, office: Rules, entered: Counts) {
 }
 
 fn add_checks(edit sheet: Page, office: Rules, entered: Counts, title: Str, checks: [Check]) {
+  claim sheet.stated == old sheet.stated + phrases.of_checks(checks)
+
   if checks.is_empty() { return }
 
   sheet.heading(title)
@@ -174,9 +227,15 @@ fn add_checks(edit sheet: Page, office: Rules, entered: Counts, title: Str, chec
     marker = "{at + 1}. "
     figure = office.figures[check.figure]
     sheet.item(2, marker, "{figure.label}, {style_names(entered, [check.style])}")
-    sheet.paragraph(2 + marker.size, match check.reason {
-      :suspected(mistake, _) => "Unconfirmed: {office.mistakes[mistake].label}"
-      :in_open_equations(count) => "It's in {count.with_noun("equation", "equations")} with a gap."
-    })
+    sheet.spaces(2 + marker.size)
+    match check.reason {
+      :suspected(mistake, _) => {
+        sheet.state("Unconfirmed: ")
+        sheet.finish_line(office.mistakes[mistake].label)
+      }
+      :in_open_equations(count) => {
+        sheet.finish_line("It's in {count.with_noun("equation", "equations")} with a gap.")
+      }
+    }
   }
 }

@@ -1,0 +1,79 @@
+// The phrases that the sheet has to contain. Only claims use this, and it's kept apart from the
+// code that writes the sheet, so that one slip can't change both.
+import ./balance { all_hold, exact_side, holds }
+import ./counts { Counts, Style }
+import ./findings { Finding }
+import ./recount { Check }
+import ./rules { Equation, Rules }
+
+pub spec fn of_sections(office: Rules, entered: Counts, open: [Finding]) -> [List<u8>] {
+  range_list(0, entered.styles.size).flat_map(id => {
+    of_section(office, entered.styles[id], open.first_where(finding => finding.style == id))
+  })
+}
+
+pub spec fn of_section(office: Rules, style: Style, finding: Finding?) -> [List<u8>] {
+  of_style(office, style) + of_finding(finding)
+}
+
+pub spec fn of_style(office: Rules, style: Style) -> [List<u8>] {
+  [heading(office, style)]
+    + of_figures(office, style)
+    + office.equations.map(equation => equation_line(equation, style))
+}
+
+pub spec fn of_figures(office: Rules, style: Style) -> [List<u8>] {
+  range_list(0, office.figures.size).flat_map(id => of_figure(office, style, id))
+}
+
+// The name and the count of a pile, a total, or an incident that's in an equation.
+pub spec fn of_figure(office: Rules, style: Style, id: Int) -> [List<u8>] {
+  figure = office.figures.get(id) else return []
+  count = style.values.get(id) else return []
+  is_used = any equation in office.equations {
+    (any term in equation.left { term.figure == id })
+      or (any term in equation.right { term.figure == id })
+  }
+
+  if figure.kind is :incident and not is_used { return [] }
+  ["  {figure.name} ".bytes, " {count}  ".bytes]
+}
+
+// A numbered label for each explanation.
+pub spec fn of_finding(finding: Finding?) -> [List<u8>] {
+  count = if finding is some(found) { found.explanations.size } else { 0 }
+  range_list(0, count).map(at => "  ".bytes + signed_decimal(at + 1) + ". UNCONFIRMED. ".bytes)
+}
+
+// A label for each pile or record that's listed because of an explanation.
+pub spec fn of_checks(checks: [Check]) -> [List<u8>] {
+  checks.flat_map(check => if check.reason is :suspected(_, _) {
+    ["Unconfirmed: ".bytes]
+  } else {
+    []
+  })
+}
+
+pub spec fn heading(office: Rules, style: Style) -> [u8] {
+  if every equation in office.equations { holds(equation, style) } {
+    "\nSTYLE {style.name}: BALANCED\n".bytes
+  } else {
+    "\nSTYLE {style.name}: NOT BALANCED\n".bytes
+  }
+}
+
+pub spec fn equation_line(equation: Equation, style: Style) -> [u8] {
+  if holds(equation, style) { return "  {equation.label}: holds\n".bytes }
+
+  (left, right) =
+    (exact_side(equation.left, style.values), exact_side(equation.right, style.values))
+  "  {equation.label}: OFF BY ".bytes + signed_decimal(max(left - right, right - left)) + ['\n']
+}
+
+pub spec fn verdict(office: Rules, entered: Counts) -> [u8] {
+  if all_hold(office, entered) {
+    "\nRESULT: BALANCED. ".bytes
+  } else {
+    "\nRESULT: NOT BALANCED. ".bytes
+  }
+}
