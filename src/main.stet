@@ -5,6 +5,7 @@ import system
 import ./balance
 import ./counts { Counts }
 import ./counts_file
+import ./explanation
 import ./findings
 import ./lines { Problem }
 import ./rules { Rules }
@@ -39,6 +40,38 @@ fn load<T: Owned>(file: cli.File, parse: fn(Str) -> T fails Problem) -> T {
 }
 
 fn print_sheet(options: Options) -> u8 {
+  // It prints one sheet and nothing else, and the exit code follows the counts on that sheet.
+  claim sheet.render.calls.size <= 1
+  claim if succeeds {
+    any sheet.render(office, entered, _) returned text {
+      io.printed() == text.bytes and result == if balance.all_hold(office, entered) { 0 } else { 1 }
+    }
+  }
+
+  // The sheet is given what was read from the two files, unchanged.
+  claim before sheet.render(office, entered, _) {
+    (any rules_file.parse(text) returned parsed {
+      identical(parsed, office) and any io.read_text(path, _) returned contents {
+        path == options.rules.path() and contents == text
+      }
+    })
+      and (any counts_file.parse(used, text) returned parsed {
+        identical(used, office)
+          and identical(parsed, entered)
+          and any io.read_text(path, _) returned contents {
+            path == options.counts.path() and contents == text
+          }
+      })
+  }
+
+  // It's given a finding for each style with gaps, and only explanations that are exact.
+  claim before sheet.render(office, entered, open) {
+    open.map(finding => finding.style) == balance.unbalanced_styles(office, entered)
+      and every finding in open {
+        every found in finding.explanations { explanation.explains(office, entered, found.guesses) }
+      }
+  }
+
   office = load(options.rules, text => rules_file.parse(text))
   entered = load(options.counts, text => counts_file.parse(office, text))
   open = findings.collect(office, entered, if options.all { none } else { explanations_shown })
@@ -53,6 +86,11 @@ fn exit_code(office: Rules, entered: Counts) -> u8 {
 }
 
 fn main() -> u8 {
+  claim print_sheet.calls.size <= 1
+  claim every print_sheet(_) returned code { result == code }
+  claim if print_sheet failed _ { result == 2 or result == 3 }
+  claim never uses Stdout except [print_sheet, cli.read, cli.report]
+
   options = cli.read<Options>("closing") catch e { return cli.report(e) }
   print_sheet(options) catch failure {
     match failure {
