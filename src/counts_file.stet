@@ -1,7 +1,13 @@
 // Reads the poll workers' counts file. README.md describes the format.
 import ./counts { Count, Counts, Note, Style, StyleId, max_count, parse_count }
+import ./entries
 import ./lines { Line, Problem }
 import ./rules { Rules }
+
+// The file's own keys. Any other is a figure's name.
+pub type Keyword = place | style | note | remark
+
+pub fn keyword(line: Line) -> Keyword? { Keyword.from_name(lines.name_key(line.key)) }
 
 // A style whose figures are still being read.
 data Draft { heading: Line, entered: List<Count?> }
@@ -10,31 +16,50 @@ pub fn parse(office: Rules, text: Str) -> Counts {
   // With no styles, there would be nothing to be out of balance.
   claim if succeeds { not result.styles.is_empty() }
 
+  // No count is changed or made up, so one that's missing, repeated or not a number is refused.
+  claim if succeeds { entries.is_as_entered(office, lines.split(text), result) }
+
+  parse_lines(office, lines.split(text))
+}
+
+fn parse_lines(office: Rules, all_lines: [Line]) -> Counts {
+  claim if succeeds { not result.styles.is_empty() }
+  claim if succeeds { entries.is_as_entered(office, all_lines, result) }
+
   var found = Counts {}, drafts = List<Draft>(), style_ids = Map<Text, StyleId>()
   var note_lines = List<Line>()
-  for line in lines.split(text) {
-    match lines.name_key(line.key) {
-      "place" => {
+  for at, line in all_lines {
+    invariant found.styles.is_empty() and found.notes.is_empty()
+    invariant drafts.size == entries.headings(all_lines[..at]).size
+    invariant every id, draft in drafts {
+      draft.heading == entries.headings(all_lines[..at])[id]
+        and is_draft_of(office, all_lines[..at], id, draft)
+    }
+
+    match keyword(line) {
+      some(:place) => {
         if found.place is not none { fail line.problem("the place is entered twice") }
         found.place = line.value
       }
-      "style" => {
+      some(:style) => {
         style_ids[new_style_key(style_ids, line)] = drafts.size
         drafts.push(Draft {
           heading: line,
           entered: List<Count?>.filled(office.figures.size, none),
         })
       }
-      "note" => note_lines.push(line)
-      "remark" => found.remarks.push(line.value)
-      else => enter_figure(office, edit drafts, line)
+      some(:note) => note_lines.push(line)
+      some(:remark) => found.remarks.push(line.value)
+      none => enter_figure(office, edit drafts, line)
     }
   }
 
-  for draft in drafts { found.styles.push(finish_style(office, draft)) }
+  found.styles = drafts.map(draft => finish_style(office, draft))
 
   // These come last, since a note may name a style that's further down.
   for line in note_lines {
+    invariant entries.is_as_entered(office, all_lines, found)
+
     add_note(edit found, line, parse_note(office, style_ids, line))
   }
 
@@ -43,6 +68,18 @@ pub fn parse(office: Rules, text: Str) -> Counts {
   }
 
   found
+}
+
+// The draft has just the numbers that these lines give for its style.
+spec fn is_draft_of(office: Rules, all_lines: [Line], style: Int, draft: Draft) -> Bool {
+  draft.entered.size == office.figures.size and every figure, slot in draft.entered {
+    if slot is some(count) {
+      office.figures[figure].kind is not :incident
+        and entries.numbers(office, all_lines, style, figure) == [some(Int(count))]
+    } else {
+      entries.numbers(office, all_lines, style, figure).is_empty()
+    }
+  }
 }
 
 fn new_style_key(style_ids: Map<Text, StyleId>, line: Line) -> Text {
@@ -74,6 +111,19 @@ fn enter_figure(office: Rules, edit drafts: [Draft], line: Line) {
 }
 
 fn finish_style(office: Rules, draft: Draft) -> Style {
+  claim if succeeds {
+    result.name == draft.heading.value
+      and result.values.size == office.figures.size
+      and every id, value in result.values {
+        draft.entered.get(id) is some(slot)
+          and if slot is some(count) {
+            value == count
+          } else {
+            office.figures[id].kind is :incident and value == 0
+          }
+      }
+  }
+
   var style = Style { name: draft.heading.value, values: [] }
   for id, figure in office.figures {
     if draft.entered[id] is some(value) {
@@ -90,6 +140,10 @@ fn finish_style(office: Rules, draft: Draft) -> Style {
 
 // Reads a note such as "2 spoil in 101: marked in pencil". The style and the text are optional.
 fn parse_note(office: Rules, style_ids: Map<Text, StyleId>, line: Line) -> Note {
+  claim if succeeds {
+    office.figures.get(result.incident) is some(figure) and figure.kind is :incident
+  }
+
   (summary, details) = line.value.cut(':')
   text = (details else "").trim()
   words = summary.words().list()
