@@ -3,7 +3,15 @@
 import ./counts { Count, Counts, Style, StyleId }
 import ./rules { Equation, Rules, Term }
 
-// What a side of an equation comes to, if each figure has the given value.
+// Every style has a value for each figure in each equation.
+pub spec fn is_complete(office: Rules, entered: Counts) -> Bool {
+  every style in entered.styles {
+    every equation in office.equations { equation.uses_only(style.values.size) }
+  }
+}
+
+// What a side of an equation comes to, if each figure has the given value. The zero is only here
+// because a spec has to cover every input: main proves that what it reads `is_complete`.
 pub spec fn exact_side(terms: [Term], values: [Count]) -> Int {
   terms.sum(term => match term.sign {
     :plus => Int(values.get(term.figure) else 0)

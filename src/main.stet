@@ -64,6 +64,13 @@ fn print_sheet(options: Options) -> u8 {
       })
   }
 
+  // There's something to balance, and no equation has a figure without a value.
+  claim before sheet.render(office, entered, _) {
+    not office.equations.is_empty()
+      and not entered.styles.is_empty()
+      and balance.is_complete(office, entered)
+  }
+
   // It's given a finding for each style with gaps, and only explanations that are exact.
   claim before sheet.render(office, entered, open) {
     open.map(finding => finding.style) == balance.unbalanced_styles(office, entered)

@@ -49,6 +49,15 @@ pub data Rules {
   mistakes: List<Mistake> = [],
 }
 
+// Each term is one of the first `count` figures.
+pub spec fn are_declared(terms: [Term], count: Int) -> Bool {
+  every term in terms { term.figure < count }
+}
+
+pub spec fn Equation.uses_only(self, count: Int) -> Bool {
+  are_declared(@left, count) and are_declared(@right, count)
+}
+
 pub fn Rules.find_figure(self, name: Str) -> FigureId? {
   key = lines.name_key(name)
   @figures.find_where(figure => lines.name_key(figure.name) == key)

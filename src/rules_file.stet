@@ -10,6 +10,9 @@ const reserved_names: List<Text> = ["place", "style", "note", "remark"]
 pub fn parse(text: Str) -> Rules {
   // With no equations, any counts at all would balance.
   claim if succeeds { not result.equations.is_empty() }
+  claim if succeeds {
+    every equation in result.equations { equation.uses_only(result.figures.size) }
+  }
 
   all_lines = lines.split(text)
   var found = Rules {}, at = 0
@@ -65,6 +68,8 @@ fn parse_figure(known: Rules, line: Line, kind: Kind, name: Str) -> Figure {
 fn is_name_char(c: Char) -> Bool { unicode.is_letter(c) or c.is_digit() or c == '_' }
 
 fn parse_equation(known: Rules, line: Line, label: Str) -> Equation {
+  claim if succeeds { result.uses_only(known.figures.size) }
+
   if label.is_empty() {
     fail line.problem("an equation needs a name, as in 'equation Voters:'")
   }
@@ -82,6 +87,8 @@ fn parse_equation(known: Rules, line: Line, label: Str) -> Equation {
 }
 
 fn parse_side(known: Rules, line: Line, text: Str) -> List<Term> {
+  claim if succeeds { rules.are_declared(result, known.figures.size) }
+
   var terms = List<Term>()
   for added in text.split('+') {
     for position, name in added.split('-').list() {
