@@ -43,6 +43,7 @@ pub fn random_rules(edit rng: Rng) -> Rules {
       mistake.amounts.push(:all_of(rng.below(figures_in_terms)))
     }
 
+    if rng.chance(0.3) { mistake.recount.push(1 + rng.below(2)) }
     office.mistakes.push(mistake)
   }
 
@@ -113,6 +114,7 @@ pub fn rules_text(office: Rules) -> Text {
     text.add("mistake: {mistake.label}\n  ballots: {amounts.join(", ")}\n")
     text.add(errors_text(office, mistake.errors, ""))
     text.add(errors_text(office, mistake.other_errors, " in other style"))
+    for id in mistake.recount { text.add("  recount: {office.figures[id].name}\n") }
     if mistake.incident is some(id) { text.add("  fits note: {office.figures[id].name}\n") }
   }
 

@@ -1,4 +1,6 @@
+import random
 import ./helpers { example_counts, example_office, style_text }
+import ./made_up
 
 fn planned(kind: Kind, parts: [Text]) -> Text {
   office = example_office()
@@ -42,4 +44,82 @@ test "an unexplained style comes last, beginning with the pile in the most open 
 
   // B's extra ballot may also have come from the printer.
   expect planned(:total, parts) == "B received, A scanned, A received"
+}
+
+fn suspects_figure(office: Rules, guess: Guess, style: StyleId, figure: FigureId) -> Bool {
+  mistake = office.mistakes[guess.mistake]
+  (is_first, is_second) = (guess.style == style, guess.other_style == some(style))
+  ((is_first or is_second) and mistake.recount.has(figure))
+    or (is_first and mistake.errors.any(error => error.figure == figure))
+    or (is_second and mistake.other_errors.any(error => error.figure == figure))
+}
+
+// The position of the likeliest explanation that suspects a figure.
+fn first_suspected(office: Rules, open: [Finding], style: StyleId, figure: FigureId) -> Int? {
+  open
+    .filter_map(finding => {
+      finding.explanations.find_where(found => {
+        found.guesses.any(guess => suspects_figure(office, guess, style, figure))
+      })
+    })
+    .min()
+}
+
+// Goes through the figures one by one, and gives those to check the place that NOTES.md says.
+fn model_plan(
+  office: Rules,
+  entered: Counts,
+  open: [Finding],
+  kind: Kind,
+) -> Map<(StyleId, FigureId), (Int, Int, Int)> {
+  var places = Map<(StyleId, FigureId), (Int, Int, Int)>()
+  figures =
+    List.filled_by(office.figures.size, id => id).filter(id => office.figures[id].kind == kind)
+  for id, style in entered.styles {
+    has_suspect = figures.any(figure => first_suspected(office, open, id, figure) is not none)
+    is_explained = open.any(finding => finding.style == id and not finding.explanations.is_empty())
+    for figure in figures {
+      failing = office.equations.count(equation => {
+        balance.gap(equation, style) != 0
+          and (equation.left + equation.right).any(term => term.figure == figure)
+      })
+
+      if first_suspected(office, open, id, figure) is some(position) {
+        places[(id, figure)] = (0, position, style.values[figure])
+      } else if failing > 0 and not has_suspect and (kind is :pile or not is_explained) {
+        places[(id, figure)] = (1, -failing, style.values[figure])
+      }
+    }
+  }
+
+  places
+}
+
+fn compare_with_model(seed: Int) {
+  var rng = random.new(seed)
+  office = made_up.random_rules(edit rng)
+  entered = made_up.random_counts(edit rng)
+  open = findings.collect(office, entered, 5)
+  for kind in [Kind.pile, Kind.total] {
+    expected = model_plan(office, entered, open, kind)
+    checks = plan(office, entered, open, kind)
+    listed = checks.map(check => (check.style, check.figure))
+    expect listed.sorted() == expected.keys().sorted()
+    expect listed.map(figure => expected[figure]).is_sorted()
+    for check in checks {
+      if check.reason is :suspected(mistake, position) {
+        expect open.any(finding => {
+          finding.explanations.get(position) is some(found) and found.guesses.any(guess => {
+            guess.mistake == mistake and suspects_figure(office, guess, check.style, check.figure)
+          })
+        })
+      }
+    }
+  }
+}
+
+test "the plan agrees with a plain model" (seed: Int) { compare_with_model(seed) }
+
+test "the plan agrees with the model on enough days to meet the rare ones" {
+  for seed in 0..3_000 { compare_with_model(seed) }
 }
