@@ -28,6 +28,13 @@ test "a problem is reported with its file and line" with scenarios {
   })
 }
 
+test "a wrong command line prints no sheet, and doesn't pass for balanced" with scenarios {
+  with_tool(() => {
+    ran = run_command(each("", "rules", "rules counts --every"))
+    expect ran.exit_code == 2 and ran.stdout == ""
+  })
+}
+
 test "the exit code says whether the sheet balances" with scenarios {
   with_tool(() => {
     expect run_command("rules counts").exit_code == 1

@@ -3,13 +3,14 @@
 import random
 import ./counts { Count, Counts }
 import ./counts_file
-import ./findings
+import ./explanation { Guess }
+import ./findings { Finding }
 import ./made_up
 import ./rules { Rules, Term }
 import ./rules_file
 import ./sheet
 
-data Day { office: Rules, entered: Counts, printed: Text }
+data Day { office: Rules, entered: Counts, open: List<Finding>, printed: Text }
 
 // Now and then, a figure is `large`.
 fn made_up_day(seed: Int, large: Count) -> Day {
@@ -22,8 +23,8 @@ fn made_up_day(seed: Int, large: Count) -> Day {
 
   read_rules = rules_file.parse(made_up.rules_text(office))
   read_counts = counts_file.parse(read_rules, made_up.counts_text(office, entered))
-  open = findings.collect(read_rules, read_counts, 5)
-  Day { office, printed: sheet.render(read_rules, read_counts, open), entered }
+  open = findings.collect(read_rules, read_counts, 1 + rng.below(5))
+  Day { office, printed: sheet.render(read_rules, read_counts, open), entered, open }
 }
 
 // Splits a text before each line that's indented by `indent` or less.
@@ -147,12 +148,65 @@ fn check_explanations(day: Day) -> Int {
   checked
 }
 
+fn ballots_text(count: Int) -> Text {
+  if count == 1 { "1 ballot" } else { "{count.with_commas()} ballots" }
+}
+
+// How a guess's entry begins and ends.
+fn expected_guess(office: Rules, guess: Guess, fits_notes: Bool) -> (Text, Text) {
+  support = if fits_notes { "Fits the notes" } else { "Not covered by the notes" }
+  ending = if office.mistakes[guess.mistake].incident is some(id) {
+    "{support}: Figure{id}"
+  } else {
+    "."
+  }
+
+  ("Mistake{guess.mistake} ({ballots_text(guess.ballots)}) If so, ", ending)
+}
+
+// The sheet names the mistakes that were found, and says so if there are none or more.
+fn check_findings(day: Day) {
+  sections = blocks(day.printed, 0).filter(section => section.starts_with("STYLE"))
+  for finding in day.open {
+    section = sections[finding.style]
+    expect section.contains("No combination") == finding.explanations.is_empty()
+    expect section.contains("--all to see {finding.omitted} more") == (finding.omitted > 0)
+
+    entries = blocks(section, 2).filter(entry => entry.contains("Mistake"))
+    expect entries.size == finding.explanations.size
+    for position, found in finding.explanations {
+      parts = squeezed(entries[position]).split_text(" - ").map(part => "{part}")
+      expect parts.size == 1 + found.guesses.size
+      for at, guess in found.guesses {
+        (start, end) = expected_guess(day.office, guess, found.fits_notes[at])
+        expect parts[at + 1].starts_with(start) and parts[at + 1].ends_with(end)
+      }
+    }
+  }
+}
+
+fn check_notes(day: Day) {
+  expected = day.entered.notes.map(note => {
+    style = if note.style is some(id) { "style S{id}" } else { "style not known" }
+    "  - Figure{note.incident} ({ballots_text(note.ballots)}, {style})\n"
+  })
+
+  found = blocks(day.printed, 0).filter(section => section.starts_with("NOTES")).join("")
+  expect found.trim_prefix("NOTES FROM THE DAY\n") == expected.join("")
+}
+
 fn number_in(word: Str) -> Int {
   word.trim_chars(ascii_set("fS")).to_int() else panic("a name ends with its number")
 }
 
 test "the sheet has the counts as entered, and true verdicts" (seed: Int, large: Count) {
   check_counts_and_verdicts(made_up_day(seed, large))
+}
+
+test "the sheet has the day's notes, and the mistakes that were found" (seed: Int, large: Count) {
+  day = made_up_day(seed, large)
+  check_notes(day)
+  check_findings(day)
 }
 
 test "a mistake is only ever named as unconfirmed" (seed: Int, large: Count) {
@@ -168,6 +222,7 @@ test "the made-up sheets have explanations, suspect piles and balanced results" 
   for seed in 0..1_000 {
     day = made_up_day(seed, 999_999_999)
     check_counts_and_verdicts(day)
+    check_findings(day)
     explanations += check_explanations(day)
     labeled += check_labels(day)
     if day.printed.contains("RESULT: BALANCED") { balanced += 1 }

@@ -1,3 +1,5 @@
+import ./counts_file
+
 const figures = "total given: Given\npile voted: Voted\nincident fled: Left with a ballot\n"
 
 // Returns what's wrong with the rules that follow the three figures.
@@ -21,7 +23,10 @@ test "figures and equations are read in order" {
 
 test "a bad figure is refused" {
   expect refusal("pile Voted: Again") == "4: 'Voted' is declared twice"
-  expect refusal("pile style: Style") == "4: 'style' is a reserved word"
+  for keyword in counts_file.Keyword.all {
+    expect refusal("pile {keyword.name}: x") == "4: '{keyword.name}' is a reserved word"
+  }
+
   expect refusal("pile unused:") == "4: 'unused' needs a description"
   expect refusal(each("pile: x", "pile a b: x", "pile a-b: x"))
     == "4: a name is one word of letters, digits and _, as in 'pile early_votes:'"
@@ -79,6 +84,7 @@ test "a bad mistake is refused" {
 
   start = "mistake: M\ntoo low: voted\n"
   expect refusal("{start}too high: voted") == "4: 'voted' is used twice"
+  expect refusal("{start}too high in other style: voted, voted") == "4: 'voted' is used twice"
   expect refusal("{start}too low: given") == "6: this mistake already has a 'too low:' line"
   expect refusal("{start}too big: given") == "6: a mistake can't have a 'too big:' line"
   expect refusal("{start}recount: given") == "6: no pile named 'given' is declared above this line"

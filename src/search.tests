@@ -105,3 +105,42 @@ test "a mistake that changes no gap is added if another is impossible without it
   expect explanations_under(office, "style: A\ngiven: 4\nvoted: 5\nspoiled: 0")
     == [[Guess { mistake: 0, ballots: 1, style: 0 }, Guess { mistake: 1, ballots: 1, style: 0 }]]
 }
+
+test "all of an empty pile isn't offered as a mistake" {
+  office = """
+    total given: Ballots given
+    pile voted: Ballot box
+    pile spoiled: Spoiled ballots
+    equation Supply: given = voted + spoiled
+    mistake: Overcounted
+      too high: spoiled
+    mistake: Never recorded
+      too low: given, spoiled
+      ballots: 1, all spoiled
+    """
+  expect explanations_under(office, "style: A\ngiven: 4\nvoted: 5\nspoiled: 0")
+    == [[Guess { mistake: 0, ballots: 1, style: 0 }, Guess { mistake: 1, ballots: 1, style: 0 }]]
+}
+
+test "a longer explanation may use up every noted ballot" {
+  office = """
+    total scanned: Scanner total
+    pile voted: Ballot box
+    incident jam: Scanner jammed
+    incident outage: Power lost
+    equation Scanner: scanned = voted
+    mistake: Overcounted
+      too high: voted
+      ballots: 3
+    mistake: Jammed
+      too low: scanned
+      fits note: jam
+    mistake: Not recorded
+      too low: scanned
+      ballots: 2
+      fits note: outage
+    """
+  entered = "style: A\nscanned: 5\nvoted: 8\nnote: 1 jam\nnote: 2 outage"
+  expect explanations_under(office, entered).map(guesses => guesses.map(one => Int(one.mistake)))
+    == [[1, 2], [0]]
+}

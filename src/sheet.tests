@@ -144,3 +144,8 @@ test "nothing that's typed in can pass for a verdict" {
       .filter(line => not line.starts_with("Place: "))
     == ["STYLE A: NOT BALANCED", "RESULT: NOT BALANCED. Gaps remain in style A."]
 }
+
+test "a remark is printed on a day with no notes" {
+  expect sheet_for(small_rules, "style: A\ngiven: 5\nvoted: 5\nremark: It rained.")
+    .contains("NOTES FROM THE DAY\n  - It rained.\n")
+}
