@@ -29,7 +29,6 @@ fn parse_lines(office: Rules, all_lines: [Line]) -> Counts {
   var found = Counts {}, drafts = List<Draft>(), style_ids = Map<Text, StyleId>()
   var note_lines = List<Line>()
   for at, line in all_lines {
-    invariant found.styles.is_empty() and found.notes.is_empty()
     invariant drafts.size == entries.headings(all_lines[..at]).size
     invariant every id, draft in drafts {
       draft.heading == entries.headings(all_lines[..at])[id]
