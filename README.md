@@ -75,17 +75,22 @@ remark: The power was off from 4:05 to 4:20 pm.
 Each `style` needs every pile and total, in digits alone. A `note` has a number of ballots and an incident, then `in STYLE` if the style is known, and then any details after a colon. It has to name its style if the incident is in an equation. `place` and `remark` are optional, and are only printed.
 
 ## What's proved, and what isn't
-**Proved,** of the figures and equations once they've been read:
-- The result line says "balanced", and a printed sheet's exit code is 0, exactly when every equation holds in every style. So neither another style's surplus nor an explanation can make the sheet balance.
-- The check on explanations accepts exactly those that are one to three known mistakes of at least one ballot each, close every equation of every style that they name, and leave no figure below zero.
+**Proved:**
+- **The counts are the ones that were entered.** Each style has a value for every figure. A pile or a total is the number on its one line under that style's heading, so a file in which one is missing, repeated or not a number gets no sheet. An incident is the sum of the style's notes, as they were read. The proof starts from the file's `key: value` lines, and takes on trust how the file is split into them and which name a key matches.
+- **The sheet carries those counts and true verdicts.** For each style, in order, its text has a heading that says BALANCED or NOT BALANCED by whether all its equations hold, the name and count of each pile, total and incident that's in an equation, and each equation's "holds" or "OFF BY" line with the right gap. The result after them says BALANCED if every equation holds in every style, and NOT BALANCED otherwise. Neither another style's surplus nor an explanation has any say in these.
+- **It has the labels:** a numbered UNCONFIRMED for each explanation, and an "Unconfirmed:" for each pile or record that's listed because of one.
+- **That sheet is all that's printed, and the exit code follows it:** 0 if every equation holds in every style, and 1 otherwise. If a file is refused or the output is lost, it's 2 or 3.
+- **The check on explanations is exact.** It accepts just those that are one to three known mistakes of at least one ballot each, close every equation of every style that they name, and leave no figure below zero.
 
-**Checked on every run:** each explanation goes through that check before it's shown. If one failed, the program would stop without printing a sheet. The runtime also lets the program read only its two files, and write to none.
+The proof about the sheet says that its text contains those phrases in that order. It doesn't say what stands between them. The proofs take the equations and mistakes as they were read from the rules file, and don't rule out a crash.
+
+**Checked on every run:** each explanation goes through that check before it reaches the sheet. If one failed, the program would stop without printing a sheet. The runtime also lets the program read only its two files, and write to none.
 
 **Only tested:**
-- Reading the files, and refusing a count that's missing, repeated or not a number.
-- The sheet's text, including that it shows the counts as entered and labels each explanation as unconfirmed.
-- That the search misses no explanation that it should offer (NOTES.md says which). It's compared with a model that tries every combination.
-- The order of the explanations, and the piles to recount.
+- Reading the rules file and each note, splitting a file into lines, matching names, and that a valid file is accepted.
+- The rest of the sheet: that it has no second verdict, names a mistake only after its label, and has the right working, notes and words for each explanation. The tests read back the sheets of made-up rules and counts, and undo each printed explanation to see that it balances.
+- That the search misses no explanation that it should offer (NOTES.md says which), and their order. It's compared with a model that tries every combination, and has to explain days with planted mistakes.
+- The piles to recount and the records to check, which are compared with a plain model.
 
 ## Speed
 With the example rules, 100 styles with assorted gaps take about a tenth of a second, and 1,000 take 2 to 9 seconds. The slow case is many styles that could all have traded ballots with the same one, since every three of them are tried: 100 such styles take 4 seconds, and 300 take more than 90 seconds and 1.6 GB.
