@@ -44,6 +44,7 @@ pub fn Search.new(office: Rules, entered: Counts) -> Search {
 
 // Returns the explanations of a style that has gaps, likeliest first.
 pub fn Search.explain(self, style: StyleId) -> List<Explanation> {
+  require not is_zero(@gaps[style])
   claim every found in result {
     explanation.explains(@office, @entered, found.guesses)
       and found.guesses.any(guess => guess.names(style))
