@@ -184,8 +184,31 @@ pub fn negative_figure(
 ) -> FigureId? {
   claim (result is none) == is_possible(office, entered, guesses, style)
 
-  for figure, value in entered.styles[style].values {
-    if value < guesses.sum(guess => error(office, guess, style, figure)) { return figure }
+  values = entered.styles[style].values
+  for at, suspect in guesses {
+    invariant every figure, value in values {
+      value >= guesses.sum(guess => exact_error(office, guess, style, figure))
+        or every earlier in guesses[..at] { exact_error(office, earlier, style, figure) <= 0 }
+    }
+
+    // Only a figure that's said to be too high can end up below zero.
+    errors = errors_in(office, suspect, style)
+    for position, term in errors {
+      invariant every figure, value in values {
+        value >= guesses.sum(guess => exact_error(office, guess, style, figure))
+          or exact_direction(errors[..position], figure) <= 0
+      }
+
+      if term.sign is :minus { continue }
+      if values[term.figure] < guesses.sum(guess => error(office, guess, style, term.figure)) {
+        return term.figure
+      }
+    }
+
+    prove every figure in 0..values.size {
+      exact_error(office, suspect, style, figure)
+        == exact_direction(errors, figure) * suspect.ballots
+    }
   }
 
   none
