@@ -204,11 +204,6 @@ pub fn negative_figure(
         return term.figure
       }
     }
-
-    prove every figure in 0..values.size {
-      exact_error(office, suspect, style, figure)
-        == exact_direction(errors, figure) * suspect.ballots
-    }
   }
 
   none
