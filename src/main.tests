@@ -64,3 +64,11 @@ test "explanations past the fifth are counted, and --all lists them" with scenar
     expect full.contains("7. UNCONFIRMED") and not full.contains("--all")
   })
 }
+
+test "a note below a pasted remark still counts" with scenarios {
+  with_tool(() => {
+    write_file("pasted", style_text("A") + "remark: It rained.\u{2028}note: 1 walkout in A\n")
+    ran = run_command("rules pasted")
+    expect ran.exit_code == 1 and ran.stdout.contains("Voters: OFF BY 1")
+  })
+}
