@@ -26,6 +26,7 @@
 - Records to check are listed in the same way, but those in the failing equations only if the style has no explanation.
 - A style's heading and an equation's "holds" or "OFF BY" line are never wrapped. A place with a colon in it is printed after `Place:`, so that it can't pass for a verdict.
 - The sheet says how far off a figure would be, and never prints a corrected count.
+- A line ends with LF, CR LF, a lone CR, or any other line break that Unicode has, such as those in text pasted from a word processor.
 - A count, or a style's notes of one incident, can be at most 999,999,999.
 - A figure appears at most once in an equation, and an equation has no constants.
 - Rules with no equation, and counts with no style, are refused. The first problem in a file is reported, and no sheet is printed.

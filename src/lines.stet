@@ -13,7 +13,7 @@ pub fn Line.problem(self, message: Str) -> Problem { Problem { line: @number, me
 // characters are replaced here.
 pub fn split(text: Str) -> List<Line> {
   var found = List<Line>()
-  for index, raw in text.trim_prefix("\u{feff}").lines() {
+  for index, raw in with_line_feeds(text.trim_prefix("\u{feff}")).lines() {
     tidy = printf.replace_control_chars(unicode.words(raw).join(" "))
     if tidy.is_empty() or tidy.starts_with("#") { continue }
 
@@ -24,6 +24,23 @@ pub fn split(text: Str) -> List<Line> {
   }
 
   found
+}
+
+// An editor may show any of these as the end of a line. If one were taken for a space, the next
+// line would be lost in a comment or a remark. CR LF comes first, so that it ends just one line.
+const other_line_endings: List<Text> = [
+  "\r\n",
+  "\r",
+  "\u{b}",
+  "\u{c}",
+  "\u{85}",
+  "\u{2028}",
+  "\u{2029}",
+]
+
+fn with_line_feeds(take text: Text) -> Text {
+  for ending in other_line_endings { text = text.replace(ending, "\n") }
+  text
 }
 
 // Names match whatever their case.
