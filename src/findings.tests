@@ -1,10 +1,11 @@
 // Makes known mistakes on a day that balances, and looks at what the poll workers get.
 import random { Rng }
 import ./counts { Count, Style }
-import ./helpers { example_counts, example_office }
+import ./helpers { example_counts, example_office, example_rules, style_text }
 import ./made_up
 import ./recount
 import ./rules { Term }
+import ./rules_file
 
 fn add_errors(edit style: Style, errors: [Term], ballots: Count) {
   for error in errors {
@@ -148,4 +149,64 @@ test "mistakes on tiny piles are explained, whatever the rules" (seed: Int) {
 test "the mistakes on tiny piles leave plenty of gaps to explain" {
   expect List.filled_by(100, seed => seed).sum(seed => check_quiet_day(seed)) >= 1_000
   expect List.filled_by(1_000, seed => seed).sum(seed => check_made_up_day(seed)) >= 5_000
+}
+
+// The example's rules, sometimes with a mistake whose size is different in every style, and
+// sometimes with nothing but a mix-up to explain a gap in the check-ins.
+fn vote_center_rules(edit rng: Rng) -> Rules {
+  counted_twice = "mistake: Counted twice\ntoo high: voted\nballots: all scanned\n"
+  var office = rules_file.parse(example_rules + if rng.chance(0.5) { counted_twice } else { "" })
+  if rng.chance(0.3) {
+    office.mistakes.retain(
+      mistake => not mistake.label.contains("without being checked in")
+        and not mistake.label.contains("checked in twice")
+    )
+  }
+
+  office
+}
+
+// Most styles balance. A dozen have a small slip, which on some days is always in one direction.
+fn vote_center_counts(edit rng: Rng, styles: Size) -> Counts {
+  var slips = List.filled(styles, [0, 0, 0]), parts = List<Text>()
+  sizes: List<Int> = if rng.chance(0.5) { [1, 2] } else { [-2, -1, 1, 2] }
+  for _ in 0..12 {
+    slips[rng.below(styles)][rng.below(3)] += sizes[rng.below(sizes.size)]
+  }
+
+  for id, slip in slips {
+    (voted, emergency) = (5 + rng.below(100), rng.below(4))
+    parts.push(
+      style_text(
+        "{id}",
+        checkins: voted + emergency + 3 + slip[0],
+        scanned: voted + slip[1],
+        voted: voted + slip[2],
+        emergency,
+        unused: 197 - voted - emergency,
+      )
+    )
+  }
+
+  for incident in ["mixup", "jam"] {
+    for _ in 0..rng.below(4) {
+      place = if rng.chance(0.5) { " in {rng.below(styles)}" } else { "" }
+      parts.push("note: 1 {incident}{place}")
+    }
+  }
+
+  example_counts(parts)
+}
+
+// The time limit is the check. A search that goes through every pair of styles takes minutes.
+test "a few slips among thousands of styles are explained in good time" (seed: Int) {
+  set_time_limit(30s)
+  var rng = random.new(seed)
+  office = vote_center_rules(edit rng)
+  day = vote_center_counts(edit rng, 3_000)
+  for finding in collect(office, day, 5) {
+    // All these rules can explain a slip in the box's count.
+    failing = office.equations.filter(one => balance.gap(one, day.styles[finding.style]) != 0)
+    expect not finding.explanations.is_empty() or failing.any(one => one.label == "Voters")
+  }
 }
