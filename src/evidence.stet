@@ -1,33 +1,63 @@
 // Matches guessed mistakes with the day's notes. A note makes a guess likelier, and never
 // confirms it.
-import ./counts { Counts, Note }
+import ./counts { Counts, StyleId }
 import ./explanation { Guess }
-import ./rules { Rules }
+import ./rules { FigureId, Rules }
+
+// The notes are added up once, since the search consults them at every step.
+pub type Evidence {
+  office: read Rules,
+  in_any_style: List<Int>,            // for each incident, the ballots in notes that name no style
+  by_style: List<Map<StyleId, Int>>,  // and those in the other notes
+}
+
+pub fn Evidence.new(office: Rules, entered: Counts) -> Evidence {
+  var in_any_style = List.filled(office.figures.size, 0)
+  var by_style = List.filled(office.figures.size, Map<StyleId, Int>())
+  for note in entered.notes {
+    if note.style is some(style) {
+      by_style[note.incident].get_or_insert(style, 0) += note.ballots
+    } else {
+      in_any_style[note.incident] += note.ballots
+    }
+  }
+
+  Evidence { office, in_any_style, by_style }
+}
+
+// The styles that have a note of their own that fits a mistake.
+pub fn Evidence.styles_with_notes(self, mistake: Size) -> List<StyleId> {
+  incident = @office.mistakes[mistake].incident else return []
+  @by_style[incident].keys()
+}
 
 // Says for each guess whether the notes cover it. A noted ballot can only be used once, so one jam
 // doesn't support two mistakes. As many guesses as possible are covered.
-pub fn fits_notes(office: Rules, entered: Counts, guesses: [Guess]) -> List<Bool> {
+pub fn Evidence.fits_notes(self, guesses: [Guess]) -> List<Bool> {
   // Guesses can share out the notes exactly when no group of them needs more ballots than the
   // notes that apply to that group hold (Hall's theorem).
-  coverable = subsets(List.filled_by(guesses.size, at => at)).filter(chosen => {
-    subsets(chosen).all(group => has_enough_notes(office, entered, group.map(at => guesses[at])))
-  })
-
+  groups = subsets(List.filled_by(guesses.size, at => at))
+  lacking = groups.filter(group => not @has_enough_notes(group.map(at => guesses[at])))
+  coverable = groups.filter(chosen => not lacking.any(group => group.all(at => chosen.has(at))))
   covered = coverable.max_by(chosen => chosen.size) else panic("the empty group needs no notes")
   List.filled_by(guesses.size, at => covered.has(at))
 }
 
-fn has_enough_notes(office: Rules, entered: Counts, group: [Guess]) -> Bool {
-  noted = entered.notes.sum(note => {
-    if group.any(guess => applies(office, note, guess)) { Int(note.ballots) } else { 0 }
-  })
+fn Evidence.has_enough_notes(self, group: [Guess]) -> Bool {
+  var sources = List<(FigureId, StyleId?)>()
+  for guess in group {
+    incident = @office.mistakes[guess.mistake].incident else continue
+    for style in [none, some(guess.style), guess.other_style] {
+      sources.push_unique((incident, style))
+    }
+  }
 
-  group.sum(guess => Int(guess.ballots)) <= noted
+  group.sum(guess => Int(guess.ballots))
+    <= sources.sum(((incident, style)) => @noted(incident, style))
 }
 
-fn applies(office: Rules, note: Note, guess: Guess) -> Bool {
-  office.mistakes[guess.mistake].incident == some(note.incident)
-    and (note.style is not some(style) or guess.names(style))
+fn Evidence.noted(self, incident: FigureId, style: StyleId?) -> Int {
+  if style is some(id) { @by_style[incident].get(id) else 0 } else { @in_any_style[incident] }
 }
 
 fn subsets(items: [Int]) -> List<List<Int>> {

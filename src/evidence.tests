@@ -1,7 +1,9 @@
 import ./helpers { example_counts, example_office, guess, style_text }
 
 fn fits(notes: Str, guesses: [Guess]) -> List<Bool> {
-  fits_notes(example_office(), example_counts([style_text("A"), style_text("B"), notes]), guesses)
+  office = example_office()
+  Evidence.new(office, example_counts([style_text("A"), style_text("B"), notes]))
+    .fits_notes(guesses)
 }
 
 test "a note has to be of the right incident, style and size" {

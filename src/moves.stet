@@ -22,6 +22,11 @@ pub data Move {
   is_other_style: Bool = false,
 }
 
+// How many mistakes without a note this move adds, at the least.
+pub fn Move.unnoted(self) -> Int {
+  if @may_fit_notes { 0 } else { 1 }
+}
+
 pub type Moves { pub readonly all: List<Move>, effects: Set<Gaps> }
 
 // `noted` has the number of ballots in the whole day's notes of each incident.
@@ -43,6 +48,17 @@ pub fn Moves.new(office: Rules, style: Style, noted: [Int]) -> Moves {
     }
   }
 
+  Moves.of(all)
+}
+
+// Every move that any of the styles has.
+pub fn Moves.union(by_style: [Moves]) -> Moves {
+  var all = Set<Move>()
+  for one in by_style { all.extend(one.all) }
+  Moves.of(all.keys())
+}
+
+fn Moves.of(take all: List<Move>) -> Moves {
   Moves { effects: Set.of(all.map(move => move.effect)), all }
 }
 

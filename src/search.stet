@@ -6,8 +6,9 @@
 // figure too low, so those are tried next.
 import ./balance
 import ./counts { Counts, StyleId }
-import ./evidence
+import ./evidence { Evidence }
 import ./explanation { Explanation, Guess, SortKey, max_mistakes }
+import ./lookahead { Lookahead }
 import ./moves { Gaps, Move, Moves, is_zero, subtract }
 import ./rules { FigureId, Rules }
 
@@ -17,6 +18,8 @@ pub type Search {
   gaps: List<Gaps>,
   moves: List<Moves>,
   styles_by_gaps: Map<Gaps, List<StyleId>>,
+  notes: Evidence,
+  ahead: Lookahead,
 }
 
 // The guesses so far, and what they leave of the gaps of each style that's involved.
@@ -24,6 +27,7 @@ data Attempt {
   guesses: List<Guess>,
   remaining: Map<StyleId, Gaps>,
   mistakes_left: Int,
+  max_unnoted: Int,   // how many mistakes may be without a note, in all
   unnoted_left: Int,  // how many more of them may be moves that no note could fit
 }
 
@@ -39,7 +43,9 @@ pub fn Search.new(office: Rules, entered: Counts) -> Search {
   for note in entered.notes { noted[note.incident] += note.ballots }
 
   moves = entered.styles.map(style => Moves.new(office, style, noted))
-  Search { office, entered, gaps, moves, styles_by_gaps }
+  ahead = Lookahead.new(moves, gaps, office.equations.size)
+  notes = Evidence.new(office, entered)
+  Search { office, entered, gaps, moves, styles_by_gaps, notes, ahead }
 }
 
 // Returns the explanations of a style that has gaps, likeliest first.
@@ -71,10 +77,17 @@ fn Search.simplest(self, style: StyleId) -> List<Explanation> {
 
     var proposed = Set<List<Guess>>()
     remaining = Map.of_pairs([(style, @gaps[style])])
-    start = Attempt { guesses: [], remaining, mistakes_left: size, unnoted_left: max_unnoted }
+    start = Attempt {
+      guesses: [],
+      remaining,
+      mistakes_left: size,
+      max_unnoted,
+      unnoted_left: max_unnoted,
+    }
+
     @extend(start, edit proposed)
     for guesses in proposed {
-      found = Explanation { guesses, fits_notes: evidence.fits_notes(@office, @entered, guesses) }
+      found = Explanation { guesses, fits_notes: @notes.fits_notes(guesses) }
       if found.unnoted() <= max_unnoted { kept.push(found) }
     }
   }
@@ -100,7 +113,7 @@ fn Search.extend(self, attempt: Attempt, edit found: Set<List<Guess>>) {
 
   gaps = @remaining_gaps(attempt, style)
   for move in @moves[style].all {
-    unnoted_left = attempt.unnoted_left - (if move.may_fit_notes { 0 } else { 1 })
+    unnoted_left = attempt.unnoted_left - move.unnoted()
     if not @may_mend(move, flaw) or unnoted_left < 0 { continue }
     rest = subtract(gaps, move.effect)
     if not @moves[style].can_close(rest, attempt.mistakes_left - 1) { continue }
@@ -150,7 +163,7 @@ fn Search.extend_to_partners(
   edit found: Set<List<Guess>>,
 ) {
   effect = move.partner_effect else panic("the move is between two styles")
-  for partner in @possible_partners(attempt, effect) {
+  for partner in attempt.remaining.keys() + @new_partners(attempt, style, move, effect) {
     if partner == style { continue }
     rest = subtract(@remaining_gaps(attempt, partner), effect)
     if not @moves[partner].can_close(rest, attempt.mistakes_left) { continue }
@@ -169,21 +182,39 @@ fn Search.extend_to_partners(
   }
 }
 
-// A mistake closes two styles at most. If there's no room for one more open style, a new partner
-// has to be one that this effect closes outright, which saves trying them all.
-fn Search.possible_partners(self, attempt: Attempt, effect: Gaps) -> List<StyleId> {
-  if attempt.open_styles().size < 2 * attempt.mistakes_left {
-    return List.filled_by(@gaps.size, style => style)
+// The styles that are worth bringing into an attempt. Trying them all would take a vote center
+// minutes, since each would go on to try them all again.
+fn Search.new_partners(
+  self,
+  attempt: Attempt,
+  style: StyleId,
+  move: Move,
+  effect: Gaps,
+) -> List<StyleId> {
+  var partners = List<StyleId>()
+  if @needs_partners_note(attempt, style, move) {
+    partners = @notes.styles_with_notes(move.mistake)
+      .filter(partner => @might_finish(attempt, subtract(@gaps[partner], effect)))
+  } else {
+    for gaps, styles in @styles_by_gaps {
+      if @might_finish(attempt, subtract(gaps, effect)) { partners += styles }
+    }
   }
 
-  closed_outright = @styles_by_gaps.get(effect) else []
-  attempt.remaining.keys() + closed_outright.filter(style => not attempt.remaining.has(style))
+  partners.filter(partner => not attempt.remaining.has(partner))
+}
+
+// Whether too many mistakes would be without a note, unless the move's second style has one.
+fn Search.needs_partners_note(self, attempt: Attempt, style: StyleId, move: Move) -> Bool {
+  guesses = attempt.guesses + [Guess { mistake: move.mistake, ballots: move.ballots, style }]
+  @notes.fits_notes(guesses).count(fits => not fits) > attempt.max_unnoted
+}
+
+fn Search.might_finish(self, attempt: Attempt, partners_gaps: Gaps) -> Bool {
+  styles = attempt.remaining.values() + [partners_gaps]
+  @ahead.might_close(styles, attempt.mistakes_left, attempt.unnoted_left)
 }
 
 fn Search.remaining_gaps(self, attempt: Attempt, style: StyleId) -> read Gaps {
   attempt.remaining.get(style) else @gaps[style]
-}
-
-fn Attempt.open_styles(self) -> List<StyleId> {
-  @remaining.filter_map((style, gaps) => if is_zero(gaps) { none } else { style })
 }
