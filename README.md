@@ -1,6 +1,6 @@
 # Closing the Polling Place
 
-A command that squares poll workers' hand counts with the check-in and scanner totals, one ballot style at a time. It prints a reconciliation sheet, the combinations of up to three known mistakes that would explain each gap, and the piles to recount first.
+A command that squares poll workers' hand counts with the check-in and scanner totals, one ballot style at a time. It prints a reconciliation sheet, the simplest combinations of up to three known mistakes that would explain each gap, and the piles to recount first.
 
 ## Running it
 ```sh
@@ -23,7 +23,7 @@ PILES TO RECOUNT FIRST
   1. Ballot box, style 103
      Unconfirmed: Voted ballots were sorted into another style's pile
 ```
-Recount, enter what you counted, and run it again. Each style shows its first five explanations, and `--all` shows the rest.
+Recount, enter what you counted, and run it again. Each style shows its first five explanations, and `--all` shows the rest. Even then, a longer explanation is left out unless the notes fit it better than every shorter one, so what really happened may not be listed.
 
 It exits with 0 if the sheet balances, 1 if it doesn't, 2 if a file or an option is wrong, and 3 if the sheet couldn't be printed in full.
 
@@ -93,4 +93,4 @@ The proof about the sheet says that its text contains those phrases in that orde
 - The piles to recount and the records to check, which are compared with a plain model.
 
 ## Speed
-With the example rules, 100 styles with assorted gaps take about a tenth of a second, and 1,000 take 2 to 9 seconds. The slow case is many styles that could all have traded ballots with the same one, since every three of them are tried: 100 such styles take 4 seconds, and 300 take more than 90 seconds and 1.6 GB.
+With the example rules, 1,000 styles with 100 small slips take about a tenth of a second, and 3,000 styles with 200 take up to 2 seconds. The slow case is a style with a great many explanations, since all are found and counted even if only five are shown. If one style could have traded ballots with any three of 100 others, that takes 2 seconds. With 300 others there are over four million explanations, which take about 50 seconds and 1.6 GB.
