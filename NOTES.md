@@ -1,15 +1,7 @@
 # Notes
 
 ## Open questions about the spec
-- **Is the limit of three mistakes for each explanation, or for the whole polling place?** It's taken to be for each explanation, so four styles that are each off by one all get suggestions, and one hopeless style doesn't hide the others'.
-- **Which equations are "affected"?** All the equations of every style that an explanation names. It never closes half of a style, but it may leave other styles' gaps to other explanations.
-- **Do mistakes explain a gap if a count would then have been below zero?** No, since that can't have happened. It's the only exception to rule 5.
-- **Who supplies the equations and the known mistakes?** The election office, in a rules file. None are built in, and the example isn't any jurisdiction's official procedure.
-- **Does an incident note close a gap?** Only where the office's equation names that incident, and then the sheet shows it as a term. Otherwise a note only moves the explanations that it fits up the list.
-- **Should `--all` list longer explanations when a shorter one fits?** It doesn't, unless they have fewer mistakes without a note, since there can be hundreds. So two slips can look like one. With the example rules, a box that's overcounted by one and a ballot overlooked in the emergency bin are explained only as a jam, and the bin isn't listed to recount until the box's count is corrected.
-- **Does the sheet have to say how many more explanations there are?** It does, so it finds them all, which can take a minute or more if there are millions (see Speed in README.md). If "there are more" is enough, the search could be made to stop early.
-- **Should a pile or a total that's in no equation be refused?** It isn't. It's printed and never checked, so if the office leaves out an equation, the sheet can say BALANCED whatever that figure is.
-- **Should the office list the polling place's styles?** It doesn't, so a style that's left out of the counts altogether isn't missed, and the others can balance without it.
+None.
 
 ## Rules that must always hold
 1. The sheet shows my counts as I entered them. Nothing is changed to make it balance.
@@ -20,9 +12,15 @@
 6. A count that I left out, entered twice or didn't write as a number is refused. It's never taken as zero.
 
 ## Other rules
+- The election office supplies the equations and the known mistakes, in a rules file. None are built in.
+- The limit of three mistakes is for each explanation, not for the whole polling place. So four styles that are each off by one all get suggestions, and one hopeless style doesn't hide the others'.
+- The "affected" equations are all those of every style that an explanation names. It may leave other styles' gaps to other explanations.
+- Mistakes don't explain a gap if a count would then have been below zero. That's the only exception to rule 5.
+- An incident note closes a gap only where the office's equation names that incident, and then the sheet shows it as a term. Otherwise it only moves the explanations that it fits up the list.
+- The sheet says how many more explanations there are, even where counting them is slow.
 - The same mistake may appear more than once in an explanation, and counts toward the three each time.
 - An explanation's mistakes count together, so one may make a figure too high by more than was entered if another leaves it too low.
-- A longer explanation is offered only if it has fewer mistakes without a note than every shorter one, even with `--all`.
+- A longer explanation is offered only if it has fewer mistakes without a note than every shorter one, even with `--all`. So two slips can look like one.
 - Explanations are ordered by the fewest mistakes without a note, then the fewest mistakes, then the most styles settled, and then the order of the rules file.
 - A noted ballot supports one mistake within an explanation. Separate explanations may each rely on the same note.
 - A note without `in STYLE` belongs to no style, wherever it stands in the file, and can support a mistake in any. Repeated notes add up.
