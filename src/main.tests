@@ -17,6 +17,21 @@ fn refused(message: Str) -> CommandResult {
   CommandResult { exit_code: 2, stderr: "closing: {message}\n" }
 }
 
+fn expect_run(office: Str, entered: Str, expected: CommandResult) {
+  with_tool(() => {
+    write_file("rules", office)
+    write_file("counts", entered)
+    expect run_command("rules counts") == expected
+  })
+}
+
+const scanner_rules = """
+  total scanned: Scanner total
+  pile voted: Ballot box
+  equation Scanner: scanned = voted
+
+  """
+
 test "a problem is reported with its file and line" with scenarios {
   with_tool(() => {
     expect run_command("absent counts") == refused("absent: no such file or folder")
@@ -71,4 +86,73 @@ test "a note below a pasted remark still counts" with scenarios {
     ran = run_command("rules pasted")
     expect ran.exit_code == 1 and ran.stdout.contains("Voters: OFF BY 1")
   })
+}
+
+test "a style that's left out of the counts is missed" with scenarios {
+  expect_run(
+    "style: North\nstyle: South\nstyle: West\n{scanner_rules}",
+    "style: North\nscanned: 10\nvoted: 10\n",
+    refused("counts: style South is listed in the rules, but has no counts"),
+  )
+}
+
+test "a style that the rules don't list is refused" with scenarios {
+  expect_run(
+    "style: North\n{scanner_rules}",
+    "style: North\nscanned: 10\nvoted: 10\nstyle: East\nscanned: 5\nvoted: 5\n",
+    refused("counts, line 4: style East isn't listed in the rules"),
+  )
+}
+
+test "listed styles keep the counts' order and spelling" with scenarios {
+  office = """
+    style: Ward 4, Dem
+    total scanned: Scanner total
+    pile voted: Ballot box
+    equation Scanner: scanned = voted
+    mistake: The ballot box was overcounted
+      too high: voted
+      ballots: 1,2,10, 250
+    style: Ward 4, Rep
+    """
+  entered = """
+    style: ward 4, REP
+    scanned: 20
+    voted: 20
+    style: Ward 4, Dem
+    scanned: 30
+    voted: 40
+    """
+  stdout = """
+    RECONCILIATION SHEET
+
+    STYLE ward 4, REP: BALANCED
+      scanned  20  record      Scanner total
+      voted    20  hand count  Ballot box
+
+      Scanner: holds
+           20 = scanned 20
+           20 = voted 20
+
+    STYLE Ward 4, Dem: NOT BALANCED
+      scanned  30  record      Scanner total
+      voted    40  hand count  Ballot box
+
+      Scanner: OFF BY 10
+           30 = scanned 30
+           40 = voted 40
+
+      Possible explanations, likeliest first:
+      1. UNCONFIRMED. This would leave no gap in style Ward 4, Dem:
+         - The ballot box was overcounted (10 ballots)
+           If so, 'voted' in style Ward 4, Dem is 10 too high.
+
+    RESULT: NOT BALANCED. Gaps remain in style Ward 4, Dem.
+
+    PILES TO RECOUNT FIRST
+      1. Ballot box, style Ward 4, Dem
+         Unconfirmed: The ballot box was overcounted
+
+    """
+  expect_run(office, entered, CommandResult { exit_code: 1, stdout })
 }
