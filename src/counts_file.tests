@@ -81,3 +81,26 @@ test "a bad note is refused" {
   expect refusal("{style_a}note: 999999999 jam in A\nnote: 1 jam in A")
     == "5: these notes add up to more than 999999999 ballots"
 }
+
+type Ward = north | south | east
+
+test "the counts need just the listed styles, if any" (listed: List<Ward>, entered: List<Ward>) {
+  (wanted, given) = (Set.of(listed).keys(), Set.of(entered).keys())
+  listing = wanted.map(ward => "Style: WARD {ward.name.upper_ascii()}\n").join("")
+  office = rules_file.parse(listing + office_text)
+  text = given.map(ward => "style: Ward {ward.name}\ngiven: 5\nvoted: 5\n").join("")
+  outcome = parse(office, text).styles.map(style => style.name).join(", ") catch problem {
+    "{problem.line else 0}: {problem.message}"
+  }
+
+  if not wanted.is_empty() and given.find_where(ward => not wanted.has(ward)) is some(at) {
+    expect outcome == "{3 * at + 1}: style Ward {given[at].name} isn't listed in the rules"
+  } else if wanted.first_where(ward => not given.has(ward)) is some(missing) {
+    name = missing.name.upper_ascii()
+    expect outcome == "0: style WARD {name} is listed in the rules, but has no counts"
+  } else if given.is_empty() {
+    expect outcome == "0: there are no ballot styles"
+  } else {
+    expect outcome == given.map(ward => "Ward {ward.name}").join(", ")
+  }
+}
