@@ -10,6 +10,7 @@ None.
 4. An explanation is one to three known mistakes, each of at least one ballot. It closes every equation of every style that it names, exactly, and leaves no figure below zero.
 5. If up to three known mistakes would explain a style's gaps, I'm given an explanation.
 6. A count that I left out, entered twice or didn't write as a number is refused. It's never taken as zero.
+7. If the office lists the styles, I get a sheet only when my counts have every one of them and no other.
 
 ## Other rules
 - The election office supplies the equations and the known mistakes, in a rules file. None are built in.
@@ -32,3 +33,5 @@ None.
 - A count, or a style's notes of one incident, can be at most 999,999,999.
 - A figure appears at most once in an equation, and an equation has no constants.
 - Rules with no equation, and counts with no style, are refused. The first problem in a file is reported, and no sheet is printed.
+- A style's name is written and matched alike in both files, and one that's listed twice is refused. The sheet keeps the counts' order and spelling.
+- An unlisted style is refused with its name and line. Of the missing ones, the first in the rules is named, ahead of any problem in the notes.

@@ -32,6 +32,8 @@ Each line is `key: value`. Blank lines, and lines that begin with `#`, are skipp
 
 ### Rules
 ```text
+style: 101
+
 total checkins: Voters checked in
 total scanned: Scanner total
 pile voted: Ballot box
@@ -47,6 +49,8 @@ mistake: A jammed ballot was scanned twice
   fits note: jam
   recount: voted
 ```
+The `style` lines list the polling place's styles, and can stand anywhere but inside a mistake. If there are any, the counts must have exactly those, in any order. With none, a style that's left out of the counts isn't missed.
+
 A `pile` is counted by hand, a `total` is read from a record or a machine, and an `incident` is the number of ballots in a style's notes of that kind. Declare each before it's used. An `equation` adds and subtracts them, and has to hold in every style.
 
 A `mistake` needs `too high` or `too low`, and its other lines are optional. Lists are separated by commas.

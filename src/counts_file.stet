@@ -26,6 +26,7 @@ fn parse_lines(office: Rules, all_lines: [Line]) -> Counts {
   claim if succeeds { not result.styles.is_empty() }
   claim if succeeds { entries.is_as_entered(office, all_lines, result) }
 
+  listed = Set.of(office.styles.map(name => lines.name_key(name)))
   var found = Counts {}, drafts = List<Draft>(), style_ids = Map<Text, StyleId>()
   var note_lines = List<Line>()
   for at, line in all_lines {
@@ -41,7 +42,7 @@ fn parse_lines(office: Rules, all_lines: [Line]) -> Counts {
         found.place = line.value
       }
       some(:style) => {
-        style_ids[new_style_key(style_ids, line)] = drafts.size
+        style_ids[new_style_key(listed, style_ids, line)] = drafts.size
         drafts.push(Draft {
           heading: line,
           entered: List<Count?>.filled(office.figures.size, none),
@@ -54,6 +55,12 @@ fn parse_lines(office: Rules, all_lines: [Line]) -> Counts {
   }
 
   found.styles = drafts.map(draft => finish_style(office, draft))
+  if office.styles.first_where(name => not style_ids.has(lines.name_key(name))) is some(missing) {
+    fail Problem {
+      line: none,
+      message: "style {missing} is listed in the rules, but has no counts",
+    }
+  }
 
   // These come last, since a note may name a style that's further down.
   for line in note_lines {
@@ -81,10 +88,12 @@ spec fn is_draft_of(office: Rules, all_lines: [Line], style: Int, draft: Draft) 
   }
 }
 
-fn new_style_key(style_ids: Map<Text, StyleId>, line: Line) -> Text {
-  key = lines.name_key(line.value)
-  if key.is_empty() { fail line.problem("a style needs a name") }
-  if line.value.has(':') { fail line.problem("a style's name can't contain a colon") }
+fn new_style_key(listed: Set<Text>, style_ids: Map<Text, StyleId>, line: Line) -> Text {
+  key = line.style_key()
+  if not listed.is_empty() and not listed.has(key) {
+    fail line.problem("style {line.value} isn't listed in the rules")
+  }
+
   if style_ids.has(key) { fail line.problem("style {line.value} is entered twice") }
   key
 }

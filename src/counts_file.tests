@@ -104,3 +104,11 @@ test "the counts need just the listed styles, if any" (listed: List<Ward>, enter
     expect outcome == given.map(ward => "Ward {ward.name}").join(", ")
   }
 }
+
+test "the first missing style is named, even if a note names another" {
+  office = rules_file.parse("style: A\nstyle: B\nstyle: C\n{office_text}")
+  expect parse(office, "note: 1 jam in C\n{style_a}") fails Problem {
+    line: none,
+    message: "style B is listed in the rules, but has no counts",
+  }
+}

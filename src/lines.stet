@@ -45,3 +45,11 @@ fn with_line_feeds(take text: Text) -> Text {
 
 // Names match whatever their case.
 pub fn name_key(name: Str) -> Text { unicode.name_key(name) }
+
+// The key for the name on a `style:` line.
+pub fn Line.style_key(self) -> Text {
+  key = name_key(@value)
+  if key.is_empty() { fail @problem("a style needs a name") }
+  if @value.has(':') { fail @problem("a style's name can't contain a colon") }
+  key
+}

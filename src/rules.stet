@@ -1,4 +1,4 @@
-// What the election office supplies: the figures that each ballot style has, the equations
+// What the election office supplies: the ballot styles, the figures that each has, the equations
 // that they have to satisfy, and the mistakes that are known to upset them.
 import ./counts { Count, Style }
 import ./lines
@@ -44,6 +44,7 @@ pub data Mistake {
 pub fn Mistake.has_two_styles(self) -> Bool { not @other_errors.is_empty() }
 
 pub data Rules {
+  styles: List<Text> = [],  // if none are listed, the counts may have any
   figures: List<Figure> = [],
   equations: List<Equation> = [],
   mistakes: List<Mistake> = [],

@@ -15,7 +15,7 @@ pub fn parse(text: Str) -> Rules {
   }
 
   all_lines = lines.split(text)
-  var found = Rules {}, at = 0
+  var found = Rules {}, style_keys = Set<Text>(), at = 0
   while at < all_lines.size {
     line = all_lines[at]
     at += 1
@@ -29,8 +29,16 @@ pub fn parse(text: Str) -> Rules {
       detail_count = rest.find_where(next => is_declaration(next)) else rest.size
       found.mistakes.push(parse_mistake(found, line, name, rest[..detail_count]))
       at += detail_count
+    } else if is_style(line) {
+      if not style_keys.add(line.style_key()) {
+        fail line.problem("style {line.value} is listed twice")
+      }
+
+      found.styles.push(line.value)
     } else {
-      fail line.problem("expected pile, total, incident, equation or mistake, not '{line.key}'")
+      fail line.problem(
+        "expected pile, total, incident, equation, mistake or style, not '{line.key}'"
+      )
     }
   }
 
@@ -49,8 +57,10 @@ fn split_key(line: Line) -> (Text, Text) {
 
 fn is_declaration(line: Line) -> Bool {
   (keyword, _) = split_key(line)
-  Kind.from_name(keyword) is not none or keyword is "equation" | "mistake"
+  Kind.from_name(keyword) is not none or keyword is "equation" | "mistake" or is_style(line)
 }
+
+fn is_style(line: Line) -> Bool { lines.name_key(line.key) == "style" }
 
 fn parse_figure(known: Rules, line: Line, kind: Kind, name: Str) -> Figure {
   if name.is_empty() or not name.chars.all(c => is_name_char(c)) {

@@ -95,3 +95,26 @@ test "a bad mistake is refused" {
   expect refusal("{start}ballots: {each("", "0", "-1", "1 2", "1,")}")
     == "6: expected numbers from 1 to 999999999 or 'all FIGURE', separated by commas"
 }
+
+test "a style can be listed wherever a declaration can stand" {
+  var declarations: List<Text> = [
+    "total given: Given",
+    "pile voted: Voted",
+    "mistake: M\ntoo low: voted",
+    "equation A: given = voted",
+  ]
+
+  without = parse(declarations.join("\n"))
+  declarations.insert(each(0..5), "STYLE: Ward 4, Rep\nstyle: 101")
+  expect parse(declarations.join("\n")) == Rules { ..without, styles: ["Ward 4, Rep", "101"] }
+}
+
+test "a bad style is refused" {
+  expect refusal("style: Ward É\nstyle: ward  e\u{301}") == "5: style ward e\u{301} is listed twice"
+  expect refusal("style:") == "4: a style needs a name"
+  expect refusal("style: A: north") == "4: a style's name can't contain a colon"
+
+  unexpected = "expected pile, total, incident, equation, mistake or style, not"
+  expect refusal("style A: north") == "4: {unexpected} 'style A'"
+  expect refusal("mistake: M\ntoo low: voted\nstyle: A\nballots: 2") == "7: {unexpected} 'ballots'"
+}
