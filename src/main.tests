@@ -156,3 +156,17 @@ test "listed styles keep the counts' order and spelling" with scenarios {
     """
   expect_run(office, entered, CommandResult { exit_code: 1, stdout })
 }
+
+test "a pile that's in no equation gets no sheet" with scenarios {
+  office = """
+    total scanned: Scanner total
+    pile voted: Ballot box
+    pile emergency: Emergency bin
+    equation Scanner: scanned = voted
+    """
+  expect_run(
+    office,
+    "style: A\nscanned: 10\nvoted: 10\nemergency: 40\n",
+    refused("rules, line 3: 'emergency' is in no equation, so nothing would check it"),
+  )
+}
