@@ -71,6 +71,9 @@ fn print_sheet(options: Options) -> u8 {
       and balance.is_complete(office, entered)
   }
 
+  // Nothing is left unchecked.
+  claim before sheet.render(office, _, _) { office.checks_every_count() }
+
   // It's given a finding for each style with gaps, and only explanations that are exact.
   claim before sheet.render(office, entered, open) {
     open.map(finding => finding.style) == balance.unbalanced_styles(office, entered)

@@ -59,6 +59,16 @@ pub spec fn Equation.uses_only(self, count: Int) -> Bool {
   are_declared(@left, count) and are_declared(@right, count)
 }
 
+// Every pile and total counts toward the verdict.
+pub spec fn Rules.checks_every_count(self) -> Bool {
+  every id, figure in @figures {
+    figure.kind is :incident or any equation in @equations {
+      (any term in equation.left { term.figure == id })
+        or (any term in equation.right { term.figure == id })
+    }
+  }
+}
+
 pub fn Rules.find_figure(self, name: Str) -> FigureId? {
   key = lines.name_key(name)
   @figures.find_where(figure => lines.name_key(figure.name) == key)

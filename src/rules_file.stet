@@ -10,6 +10,7 @@ const reserved_names: List<Text> = ["place", "style", "note", "remark"]
 pub fn parse(text: Str) -> Rules {
   // With no equations, any counts at all would balance.
   claim if succeeds { not result.equations.is_empty() }
+  claim if succeeds { result.checks_every_count() }
   claim if succeeds {
     every equation in result.equations { equation.uses_only(result.figures.size) }
   }
