@@ -11,6 +11,7 @@ None.
 5. If up to three known mistakes would explain a style's gaps, I'm given an explanation.
 6. A count that I left out, entered twice or didn't write as a number is refused. It's never taken as zero.
 7. If the office lists the styles, I get a sheet only when my counts have every one of them and no other.
+8. Every pile and total on a sheet is in at least one equation.
 
 ## Other rules
 - The election office supplies the equations and the known mistakes, in a rules file. None are built in.
@@ -35,3 +36,4 @@ None.
 - Rules with no equation, and counts with no style, are refused. The first problem in a file is reported, and no sheet is printed.
 - A style's name is written and matched alike in both files, and one that's listed twice is refused. The sheet keeps the counts' order and spelling.
 - An unlisted style is refused with its name and line. Of the missing ones, the first in the rules is named, ahead of any problem in the notes.
+- Of the piles and totals that are in no equation, the first is named, with the line that declares it. Any other problem in the rules is reported ahead of that.

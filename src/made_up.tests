@@ -50,6 +50,14 @@ pub fn random_rules(edit rng: Rng) -> Rules {
   office
 }
 
+// The first pile or total that `random_rules` left out of every equation.
+pub fn first_unchecked(office: Rules) -> Int? {
+  terms = office.equations.flat_map(equation => equation.left + equation.right)
+  List
+    .filled_by(first_incident, id => id)
+    .find_where(id => not terms.any(term => term.figure == id))
+}
+
 // The counts are tiny, so that gaps often match and piles are often too small to blame.
 pub fn random_counts(edit rng: Rng) -> Counts {
   var entered = Counts {}

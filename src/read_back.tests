@@ -15,7 +15,9 @@ data Day { office: Rules, entered: Counts, open: List<Finding>, printed: Text }
 // Now and then, a figure is `large`.
 fn made_up_day(seed: Int, large: Count) -> Day {
   var rng = random.new(seed)
-  office = made_up.random_rules(edit rng)
+  var office = made_up.random_rules(edit rng)
+  while made_up.first_unchecked(office) is not none { office = made_up.random_rules(edit rng) }
+
   var entered = made_up.random_counts(edit rng)
   for edit style in entered.styles {
     if rng.chance(0.2) { style.values[rng.below(3)] = large }
@@ -219,7 +221,7 @@ test "undoing a printed explanation balances its styles" (seed: Int, large: Coun
 
 test "the made-up sheets have explanations, suspect piles and balanced results" {
   var explanations = 0, labeled = 0, balanced = 0
-  for seed in 0..1_000 {
+  for seed in 0..2_000 {
     day = made_up_day(seed, 999_999_999)
     check_counts_and_verdicts(day)
     check_findings(day)

@@ -16,13 +16,14 @@ pub fn parse(text: Str) -> Rules {
   }
 
   all_lines = lines.split(text)
-  var found = Rules {}, style_keys = Set<Text>(), at = 0
+  var found = Rules {}, style_keys = Set<Text>(), figure_lines = List<Line>(), at = 0
   while at < all_lines.size {
     line = all_lines[at]
     at += 1
     (keyword, name) = split_key(line)
     if Kind.from_name(keyword) is some(kind) {
       found.figures.push(parse_figure(found, line, kind, name))
+      figure_lines.push(line)
     } else if keyword == "equation" {
       found.equations.push(parse_equation(found, line, name))
     } else if keyword == "mistake" {
@@ -45,6 +46,12 @@ pub fn parse(text: Str) -> Rules {
 
   if found.equations.is_empty() {
     fail Problem { line: none, message: "there are no equations" }
+  }
+
+  for id, figure in found.figures {
+    if figure.kind is not :incident and not found.is_in_an_equation(id) {
+      fail figure_lines[id].problem("'{figure.name}' is in no equation, so nothing would check it")
+    }
   }
 
   found

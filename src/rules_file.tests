@@ -1,12 +1,16 @@
+import random
 import ./counts_file
+import ./made_up
 
 const figures = "total given: Given\npile voted: Voted\nincident fled: Left with a ballot\n"
 
-// Returns what's wrong with the rules that follow the three figures.
-fn refusal(rest: Str) -> Text {
-  _ = parse("{figures}{rest}") catch problem { return "{problem.line else 0}: {problem.message}" }
+fn whole_refusal(text: Str) -> Text {
+  _ = parse(text) catch problem { return "{problem.line else 0}: {problem.message}" }
   "accepted"
 }
+
+// Returns what's wrong with the rules that follow the three figures.
+fn refusal(rest: Str) -> Text { whole_refusal("{figures}{rest}") }
 
 test "figures and equations are read in order" {
   found = parse("{figures}Equation All ballots: Given-fled = voted")
@@ -117,4 +121,23 @@ test "a bad style is refused" {
   unexpected = "expected pile, total, incident, equation, mistake or style, not"
   expect refusal("style A: north") == "4: {unexpected} 'style A'"
   expect refusal("mistake: M\ntoo low: voted\nstyle: A\nballots: 2") == "7: {unexpected} 'ballots'"
+}
+
+test "rules are accepted just if each pile and total is in an equation" (seed: Int) {
+  var rng = random.new(seed)
+  office = made_up.random_rules(edit rng)
+  text = made_up.rules_text(office)
+  if made_up.first_unchecked(office) is some(id) {
+    expect whole_refusal("# Line 1\nstyle: A\n{text}")
+      == "{id + 3}: 'f{id}' is in no equation, so nothing would check it"
+  } else {
+    expect parse(text).equations == office.equations
+  }
+}
+
+test "any other problem is reported ahead of a pile that's in no equation" {
+  start = "equation A: given = fled\nmistake: M\ntoo low: voted\n"
+  expect refusal(start) == "2: 'voted' is in no equation, so nothing would check it"
+  later = each("words", "ballots: 0", "style:", "pile x:", "equation B: given", "mistake: N")
+  expect refusal("{start}{later}").starts_with("7: ")
 }
