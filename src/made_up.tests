@@ -50,6 +50,19 @@ pub fn random_rules(edit rng: Rng) -> Rules {
   office
 }
 
+// Has a mistake do the same to a second style, written in any order, or else nearly the same.
+pub fn mirror(edit rng: Rng, edit mistake: Mistake) {
+  mistake.amounts.retain(amount => amount is :exactly(_))
+  mistake.other_errors = mistake.errors
+  rng.shuffle(edit mistake.other_errors)
+  match rng.below(6) {
+    0 => mistake.errors.truncate(1)
+    1 => mistake.other_errors.truncate(1)
+    2 => mistake.other_errors[0].sign = :plus
+    else => {}
+  }
+}
+
 // The first pile or total that `random_rules` left out of every equation.
 pub fn first_unchecked(office: Rules) -> Int? {
   terms = office.equations.flat_map(equation => equation.left + equation.right)

@@ -23,7 +23,9 @@ fn every_guess(office: Rules, entered: Counts) -> List<Guess> {
           continue
         }
 
-        for other_style in 0..entered.styles.size {
+        // If the two ways round are one, the earlier style comes first.
+        start = if Set.of(known.errors) == Set.of(known.other_errors) { style } else { 0 }
+        for other_style in start..entered.styles.size {
           if other_style != style { guesses.push(Guess { mistake, ballots, style, other_style }) }
         }
       }
@@ -164,4 +166,22 @@ test "the made-up cases reach explanations of every length" {
   for length in 1..=3 {
     expect lengths.count(each_length => each_length == length) >= 50
   }
+}
+
+// Returns the explanations that have the mirrored mistake.
+fn compare_with_mirrored(seed: Int) -> List<List<Guess>> {
+  var rng = random.new(seed)
+  var office = random_rules(edit rng)
+  made_up.mirror(edit rng, edit office.mistakes[0])
+  compare_with_model(office, random_counts(edit rng))
+    .filter(guesses => guesses.any(guess => guess.mistake == 0))
+}
+
+test "a mistake is offered one way round just if it does the same to both styles" (seed: Int) {
+  _ = compare_with_mirrored(seed)
+}
+
+test "the mirrored mistakes reach explanations of every length" {
+  found = List.filled_by(1_000, seed => seed).flat_map(seed => compare_with_mirrored(seed))
+  for length in 1..=3 { expect found.count(guesses => guesses.size == length) >= 50 }
 }
