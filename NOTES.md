@@ -12,6 +12,7 @@ None.
 6. A count that I left out, entered twice or didn't write as a number is refused. It's never taken as zero.
 7. If the office lists the styles, I get a sheet only when my counts have every one of them and no other.
 8. Every pile and total on a sheet is in at least one equation.
+9. A mistake that does the same to both styles is offered one way round, never both and never neither.
 
 ## Other rules
 - The election office supplies the equations and the known mistakes, in a rules file. None are built in.
@@ -21,6 +22,7 @@ None.
 - An incident note closes a gap only where the office's equation names that incident, and then the sheet shows it as a term. Otherwise it only moves the explanations that it fits up the list.
 - The sheet says how many more explanations there are, even where counting them is slow.
 - The same mistake may appear more than once in an explanation, and counts toward the three each time.
+- A mistake does the same to both styles if it leaves the same figures too high, and the same too low, in whatever order they're written. It's shown and counted with the style that's earlier in the counts first, in longer explanations too.
 - An explanation's mistakes count together, so one may make a figure too high by more than was entered if another leaves it too low.
 - A longer explanation is offered only if it has fewer mistakes without a note than every shorter one, even with `--all`. So two slips can look like one.
 - Explanations are ordered by the fewest mistakes without a note, then the fewest mistakes, then the most styles settled, and then the order of the rules file.

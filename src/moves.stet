@@ -12,7 +12,7 @@ pub fn subtract(gaps: [Int], effect: [Int]) -> Gaps {
 }
 
 // A mistake of a certain size, as one style sees it. A mistake between two styles makes two moves,
-// since this style may be either of them.
+// since this style may be either of them, unless it does the same to both.
 pub data Move {
   mistake: Size,
   ballots: Count,
@@ -41,7 +41,9 @@ pub fn Moves.new(office: Rules, style: Style, noted: [Int]) -> Moves {
       if mistake.has_two_styles() {
         other = effect_of(office, mistake.other_errors, ballots)
         all.push(Move { ..move, partner_effect: other })
-        all.push(Move { ..move, effect: other, partner_effect: effect, is_other_style: true })
+        if not mistake.is_symmetric() {
+          all.push(Move { ..move, effect: other, partner_effect: effect, is_other_style: true })
+        }
       } else {
         all.push(move)
       }

@@ -43,6 +43,11 @@ pub data Mistake {
 
 pub fn Mistake.has_two_styles(self) -> Bool { not @other_errors.is_empty() }
 
+// Whether it does the same to both styles, so that its two ways round are one.
+pub fn Mistake.is_symmetric(self) -> Bool {
+  @errors.all(error => @other_errors.has(error)) and @other_errors.all(error => @errors.has(error))
+}
+
 pub data Rules {
   styles: List<Text> = [],  // if none are listed, the counts may have any
   figures: List<Figure> = [],

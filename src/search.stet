@@ -163,12 +163,14 @@ fn Search.extend_to_partners(
   edit found: Set<List<Guess>>,
 ) {
   effect = move.partner_effect else panic("the move is between two styles")
+  is_symmetric = @office.mistakes[move.mistake].is_symmetric()
   for partner in attempt.remaining.keys() + @new_partners(attempt, style, move, effect) {
     if partner == style { continue }
     rest = subtract(@remaining_gaps(attempt, partner), effect)
     if not @moves[partner].can_close(rest, attempt.mistakes_left) { continue }
 
-    (first, second) = if move.is_other_style { (partner, style) } else { (style, partner) }
+    is_partner_first = if is_symmetric { partner < style } else { move.is_other_style }
+    (first, second) = if is_partner_first { (partner, style) } else { (style, partner) }
     var next = attempt
     next.remaining[partner] = rest
     next.guesses.push(Guess {
