@@ -319,3 +319,12 @@ test "such a mistake is shown once inside a longer explanation too" with scenari
     """
   expect_run(stuck_together_rules, entered, CommandResult { exit_code: 1, stdout })
 }
+
+test "1,250 ballots isn't taken for 1 or 250" with scenarios {
+  advice = "leave the comma out if it's one number, or put a space after it if it's two"
+  expect_run(
+    "{scanner_rules}mistake: A test deck wasn't cleared\n  too high: scanned\n  ballots: 1,250\n",
+    "style: A\nscanned: 260\nvoted: 10\n",
+    refused("rules, line 6: a comma before three digits is unclear: {advice}"),
+  )
+}
