@@ -141,3 +141,28 @@ test "any other problem is reported ahead of a pile that's in no equation" {
   later = each("words", "ballots: 0", "style:", "pile x:", "equation B: given", "mistake: N")
   expect refusal("{start}{later}").starts_with("7: ")
 }
+
+// It ends on line 7, in the middle of a `ballots` line.
+const before_amounts = "equation A: given = voted\nmistake: M\ntoo low: voted\nballots: "
+
+test "a list of amounts is read as written, unless a comma could mark thousands" {
+  first = each(1, 50, 1000)
+  var written = "{first}", amounts: List<Amount> = [:exactly(first)], is_unclear = false
+  for _ in 0..2 {
+    (comma, number) = (each(",", ", ", " ,"), each(7, 99, 100, 999, 1000))
+    written.add("{comma}{number}")
+    amounts.push(:exactly(number))
+    if comma == "," and 100 <= number <= 999 { is_unclear = true }
+  }
+
+  if is_unclear {
+    expect refusal("{before_amounts}{written}").starts_with("7: a comma before three digits")
+  } else {
+    expect parse("{figures}{before_amounts}{written}").mistakes[0].amounts == amounts
+  }
+}
+
+test "an unclear comma gets its advice, whatever else is on the line" {
+  written = each("1,000", "1,050", "1,000,000", "0,250", "all voted, 1,250", "1,250 ballots")
+  expect refusal("{before_amounts}{written}").starts_with("7: a comma before three digits")
+}
