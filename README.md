@@ -63,6 +63,8 @@ A `mistake` needs `too high` or `too low`, and its other lines are optional. Lis
 | `fits note` | The incident that makes it likelier |
 | `recount` | Piles that would show it, besides those that it leaves wrong |
 
+In a `ballots` line, a comma with a digit directly before it and exactly three digits directly after it is refused, since `1,250` or `50,100` could be one number or two. Write `1250` or `1, 250`. `1,2,10` is a list.
+
 ### Counts
 ```text
 place: Riverside School

@@ -154,8 +154,7 @@ fn add_detail(known: Rules, edit mistake: Mistake, line: Line) {
     "too low" => mistake.errors += parse_errors(known, line, :minus)
     "too high in other style" => mistake.other_errors += parse_errors(known, line, :plus)
     "too low in other style" => mistake.other_errors += parse_errors(known, line, :minus)
-    "ballots" =>
-      mistake.amounts = line.value.split(',').map(text => parse_amount(known, line, text))
+    "ballots" => mistake.amounts = parse_amounts(known, line)
     "fits note" => mistake.incident = parse_name_of(:incident, known, line, line.value)
     "recount" => {
       mistake.recount = line.value.split(',').map(name => parse_name_of(:pile, known, line, name))
@@ -166,6 +165,25 @@ fn add_detail(known: Rules, edit mistake: Mistake, line: Line) {
 
 fn parse_errors(known: Rules, line: Line, sign: Sign) -> List<Term> {
   line.value.split(',').map(name => Term { sign, figure: parse_name(known, line, name) })
+}
+
+fn parse_amounts(known: Rules, line: Line) -> List<Amount> {
+  parts = line.value.split(',').list()
+  for at in 1..parts.size {
+    if could_be_one_number(parts[at - 1], parts[at]) {
+      advice = "leave the comma out if it's one number, or put a space after it if it's two"
+      fail line.problem("a comma before three digits is unclear: {advice}")
+    }
+  }
+
+  parts.map(text => parse_amount(known, line, text))
+}
+
+const digits = ascii_set("0123456789")
+
+// Whether a comma between these could mark thousands, as in 1,250.
+fn could_be_one_number(before: [u8], after: [u8]) -> Bool {
+  before.last() is some(last) and digits.has(last) and after.skip(0, digits) == 3
 }
 
 fn parse_amount(known: Rules, line: Line, text: Str) -> Amount {
