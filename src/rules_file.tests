@@ -166,3 +166,8 @@ test "an unclear comma gets its advice, whatever else is on the line" {
   written = each("1,000", "1,050", "1,000,000", "0,250", "all voted, 1,250", "1,250 ballots")
   expect refusal("{before_amounts}{written}").starts_with("7: a comma before three digits")
 }
+
+test "'all' matches whatever its case" {
+  found = parse("{figures}{before_amounts}2, {each("All", "ALL", "aLl")} Voted")
+  expect found.mistakes[0].amounts == [:exactly(2), :all_of(1)]
+}
