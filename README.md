@@ -28,7 +28,7 @@ Recount, enter what you counted, and run it again. Each style shows its first fi
 It exits with 0 if the sheet balances, 1 if it doesn't, 2 if a file or an option is wrong, and 3 if the sheet couldn't be printed in full.
 
 ## The two files
-Each line is `key: value`. Blank lines, and lines that begin with `#`, are skipped. Names match whatever their case. The two samples below work together, and examples/ has a fuller pair. None of them is any jurisdiction's official procedure.
+Each line is `key: value`. Blank lines, and lines that begin with `#`, are skipped. Names, and words such as `all`, match whatever their case. The two samples below work together, and examples/ has a fuller pair. None of them is any jurisdiction's official procedure.
 
 ### Rules
 ```text

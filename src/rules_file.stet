@@ -187,7 +187,7 @@ fn could_be_one_number(before: [u8], after: [u8]) -> Bool {
 }
 
 fn parse_amount(known: Rules, line: Line, text: Str) -> Amount {
-  if text.trim().strip_prefix("all ") is some(name) {
+  if text.trim().cut(' ') is (word, some(name)) and lines.name_key(word) == "all" {
     return :all_of(parse_name(known, line, name))
   }
 
