@@ -328,3 +328,54 @@ test "1,250 ballots isn't taken for 1 or 250" with scenarios {
     refused("rules, line 6: a comma before three digits is unclear: {advice}"),
   )
 }
+
+test "a figure can be named in Hindi" with scenarios {
+  office = """
+    total scanned: Scanner total
+    pile voted: Ballot box
+    equation Scanner: scanned = voted
+    incident रुकावट: Scanner jammed
+    mistake: The whole box was scanned again
+      too high: scanned
+      ballots: All voted
+      fits note: रुकावट
+    """
+  entered = """
+    style: A
+    scanned: 20
+    voted: 10
+    note: 10 रुकावट in A
+    """
+  stdout = """
+    RECONCILIATION SHEET
+
+    STYLE A: NOT BALANCED
+      scanned  20  record      Scanner total
+      voted    10  hand count  Ballot box
+
+      Scanner: OFF BY 10
+           20 = scanned 20
+           10 = voted 10
+
+      Possible explanations, likeliest first:
+      1. UNCONFIRMED. This would leave no gap in style A:
+         - The whole box was scanned again (10 ballots)
+           If so, 'scanned' in style A is 10 too high.
+           Fits the notes: Scanner jammed
+
+    NOTES FROM THE DAY
+      - Scanner jammed (10 ballots, style A)
+
+    RESULT: NOT BALANCED. Gaps remain in style A.
+
+    PILES TO RECOUNT FIRST
+      1. Ballot box, style A
+         It's in 1 equation with a gap.
+
+    RECORDS TO CHECK
+      1. Scanner total, style A
+         Unconfirmed: The whole box was scanned again
+
+    """
+  expect_run(office, entered, CommandResult { exit_code: 1, stdout })
+}
