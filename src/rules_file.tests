@@ -171,3 +171,17 @@ test "'all' matches whatever its case" {
   found = parse("{figures}{before_amounts}2, {each("All", "ALL", "aLl")} Voted")
   expect found.mistakes[0].amounts == [:exactly(2), :all_of(1)]
 }
+
+test "a name can have any combining mark, after its first character" {
+  ranges = unicode.category_ranges("M") else panic("marks are a category")
+  for range in ranges.chunks(2) {
+    for code in range[0]..=range[1] {
+      mark = Char.of(u32(code)) else panic("a mark is a character")
+      name = "a{mark}{mark}b"
+      office = parse("total given: G\npile {name}: P\nequation A: given = {name}")
+      entered = counts_file.parse(office, "style: A\ngiven: 1\n{unicode.nfc(name)}: 2")
+      expect office.figures[1].name == name and entered.styles[0].values == [1, 2]
+      expect refusal("pile {mark}a: P").starts_with("4: a name is one word")
+    }
+  }
+}
