@@ -51,7 +51,7 @@ mistake: A jammed ballot was scanned twice
 ```
 The `style` lines list the polling place's styles, and can stand anywhere but inside a mistake. If there are any, the counts must have exactly those, in any order. With none, a style that's left out of the counts isn't missed.
 
-A `pile` is counted by hand, a `total` is read from a record or a machine, and an `incident` is the number of ballots in a style's notes of that kind. Declare each before it's used. An `equation` adds and subtracts them, and has to hold in every style. Every pile and total has to be in an equation, but an incident needn't be.
+A `pile` is counted by hand, a `total` is read from a record or a machine, and an `incident` is the number of ballots in a style's notes of that kind. Declare each before it's used. Its name is one word of letters, digits and `_`, and may have combining marks after the first character. An `equation` adds and subtracts them, and has to hold in every style. Every pile and total has to be in an equation, but an incident needn't be.
 
 A `mistake` needs `too high` or `too low`, and its other lines are optional. Lists are separated by commas.
 

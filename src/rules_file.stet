@@ -71,7 +71,7 @@ fn is_declaration(line: Line) -> Bool {
 fn is_style(line: Line) -> Bool { lines.name_key(line.key) == "style" }
 
 fn parse_figure(known: Rules, line: Line, kind: Kind, name: Str) -> Figure {
-  if name.is_empty() or not name.chars.all(c => is_name_char(c)) {
+  if not is_name(name) {
     fail line.problem(
       "a name is one word of letters, digits and _, as in '{kind.name} early_votes:'"
     )
@@ -83,7 +83,16 @@ fn parse_figure(known: Rules, line: Line, kind: Kind, name: Str) -> Figure {
   Figure { kind, name, label: line.value }
 }
 
+fn is_name(text: Str) -> Bool {
+  first = text.chars.first() else return false
+  is_name_char(first) and text.chars.all(c => is_name_char(c) or is_combining_mark(c))
+}
+
 fn is_name_char(c: Char) -> Bool { unicode.is_letter(c) or c.is_digit() or c == '_' }
+
+fn is_combining_mark(c: Char) -> Bool {
+  unicode.category(c) is :nonspacing_mark | :spacing_mark | :enclosing_mark
+}
 
 fn parse_equation(known: Rules, line: Line, label: Str) -> Equation {
   claim if succeeds { result.uses_only(known.figures.size) }
