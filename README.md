@@ -83,6 +83,8 @@ Each `style` needs every pile and total, in digits alone. A `note` has a number 
 ## What's proved, and what isn't
 **Proved:**
 - **The counts are the ones that were entered.** Each style has a value for every figure. A pile or a total is the number on its one line under that style's heading, so a file in which one is missing, repeated or not a number gets no sheet. An incident is the sum of the style's notes, as they were read. The proof starts from the file's `key: value` lines, and takes on trust how the file is split into them and which name a key matches.
+- **No listed style is forgotten.** If the rules file has any `style` lines, there's a sheet only if the counts have every one of those styles and no other. This too takes the splitting of lines and the matching of names on trust.
+- **Every pile and total on a sheet is in at least one equation.**
 - **The sheet carries those counts and true verdicts.** For each style, in order, its text has a heading that says BALANCED or NOT BALANCED by whether all its equations hold, the name and count of each pile, total and incident that's in an equation, and each equation's "holds" or "OFF BY" line with the right gap. The result after them says BALANCED if every equation holds in every style, and NOT BALANCED otherwise. Neither another style's surplus nor an explanation has any say in these.
 - **It has the labels:** a numbered UNCONFIRMED for each explanation, and an "Unconfirmed:" for each pile or record that's listed because of one.
 - **That sheet is all that's printed, and the exit code follows it:** 0 if every equation holds in every style, and 1 otherwise. If a file is refused or the output is lost, it's 2 or 3.
@@ -93,7 +95,7 @@ The proof about the sheet says that its text contains those phrases in that orde
 **Checked on every run:** each explanation goes through that check before it reaches the sheet. If one failed, the program would stop without printing a sheet. The runtime also lets the program read only its two files, and write to none.
 
 **Only tested:**
-- Reading the rules file and each note, splitting a file into lines, matching names, and that a valid file is accepted.
+- Reading the rest of the rules file and each note, splitting a file into lines, matching names, which problem a refusal names, and that a valid file is accepted.
 - The rest of the sheet: that it has no second verdict, names a mistake only after its label, and has the right working, notes and words for each explanation. The tests read back the sheets of made-up rules and counts, and undo each printed explanation to see that it balances.
 - That the search misses no explanation that it should offer (NOTES.md says which), and their order. It's compared with a model that tries every combination, and has to explain days with planted mistakes.
 - The piles to recount and the records to check, which are compared with a plain model.

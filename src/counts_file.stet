@@ -19,14 +19,23 @@ pub fn parse(office: Rules, text: Str) -> Counts {
   // No count is changed or made up, so one that's missing, repeated or not a number is refused.
   claim if succeeds { entries.is_as_entered(office, lines.split(text), result) }
 
+  // No style is forgotten, or made up.
+  claim if succeeds { entries.has_listed_styles(office, result) }
+
   parse_lines(office, lines.split(text))
 }
 
 fn parse_lines(office: Rules, all_lines: [Line]) -> Counts {
   claim if succeeds { not result.styles.is_empty() }
   claim if succeeds { entries.is_as_entered(office, all_lines, result) }
+  claim if succeeds { entries.has_listed_styles(office, result) }
 
   listed = Set.of(office.styles.map(name => lines.name_key(name)))
+  prove every key in listed {
+    any name in office.styles { key == lines.name_key(name) }
+  }
+
+  prove if not office.styles.is_empty() { listed.has(lines.name_key(office.styles[0])) }
   var found = Counts {}, drafts = List<Draft>(), style_ids = Map<Text, StyleId>()
   var note_lines = List<Line>()
   for at, line in all_lines {
@@ -34,6 +43,14 @@ fn parse_lines(office: Rules, all_lines: [Line]) -> Counts {
     invariant every id, draft in drafts {
       draft.heading == entries.headings(all_lines[..at])[id]
         and is_draft_of(office, all_lines[..at], id, draft)
+    }
+
+    invariant every key, id in style_ids {
+      id < drafts.size and key == lines.name_key(drafts[id].heading.value)
+    }
+
+    invariant office.styles.is_empty() or every draft in drafts {
+      any name in office.styles { lines.name_key(draft.heading.value) == lines.name_key(name) }
     }
 
     match keyword(line) {
@@ -65,6 +82,7 @@ fn parse_lines(office: Rules, all_lines: [Line]) -> Counts {
   // These come last, since a note may name a style that's further down.
   for line in note_lines {
     invariant entries.is_as_entered(office, all_lines, found)
+    invariant entries.has_listed_styles(office, found)
 
     add_note(edit found, line, parse_note(office, style_ids, line))
   }

@@ -8,6 +8,17 @@ pub spec fn headings(all_lines: [Line]) -> [Line] {
   all_lines.filter(line => keyword(line) is some(:style))
 }
 
+// If the office lists any styles, the counts have every one of them and no other.
+pub spec fn has_listed_styles(office: Rules, entered: Counts) -> Bool {
+  office.styles.is_empty()
+    or ((every name in office.styles {
+      any style in entered.styles { lines.name_key(style.name) == lines.name_key(name) }
+    })
+      and (every style in entered.styles {
+        any name in office.styles { lines.name_key(style.name) == lines.name_key(name) }
+      }))
+}
+
 // The number on each line under a style's heading that names a figure, or none where it isn't a
 // number in digits alone.
 pub spec fn numbers(office: Rules, all_lines: [Line], style: Int, figure: Int) -> [Int?] {

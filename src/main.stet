@@ -5,6 +5,7 @@ import system
 import ./balance
 import ./counts { Counts }
 import ./counts_file
+import ./entries
 import ./explanation
 import ./findings
 import ./lines { Problem }
@@ -72,7 +73,9 @@ fn print_sheet(options: Options) -> u8 {
   }
 
   // Nothing is left unchecked.
-  claim before sheet.render(office, _, _) { office.checks_every_count() }
+  claim before sheet.render(office, entered, _) {
+    office.checks_every_count() and entries.has_listed_styles(office, entered)
+  }
 
   // It's given a finding for each style with gaps, and only explanations that are exact.
   claim before sheet.render(office, entered, open) {

@@ -1,6 +1,7 @@
 // Reads the election office's rules file. README.md describes the format.
 import unicode
 import ./counts { max_count, parse_count }
+import ./entries
 import ./lines { Line, Problem }
 import ./rules { Amount, Equation, Figure, FigureId, Kind, Mistake, Rules, Sign, Term }
 
@@ -15,13 +16,27 @@ pub fn parse(text: Str) -> Rules {
     every equation in result.equations { equation.uses_only(result.figures.size) }
   }
 
+  // No `style:` line is lost, wherever it stands.
+  claim if succeeds {
+    result.styles == entries.headings(lines.split(text)).map(line => line.value)
+  }
+
   all_lines = lines.split(text)
   var found = Rules {}, style_keys = Set<Text>(), figure_lines = List<Line>(), at = 0
   while at < all_lines.size {
+    invariant at <= all_lines.size
+    invariant found.styles == entries.headings(all_lines[..at]).map(above => above.value)
+
     line = all_lines[at]
     at += 1
     (keyword, name) = split_key(line)
-    if Kind.from_name(keyword) is some(kind) {
+    if is_style(line) {
+      if not style_keys.add(line.style_key()) {
+        fail line.problem("style {line.value} is listed twice")
+      }
+
+      found.styles.push(line.value)
+    } else if Kind.from_name(keyword) is some(kind) {
       found.figures.push(parse_figure(found, line, kind, name))
       figure_lines.push(line)
     } else if keyword == "equation" {
@@ -30,13 +45,11 @@ pub fn parse(text: Str) -> Rules {
       rest = all_lines[at..]
       detail_count = rest.find_where(next => is_declaration(next)) else rest.size
       found.mistakes.push(parse_mistake(found, line, name, rest[..detail_count]))
+      prove every detail in rest[..detail_count] { not is_style(detail) }
+      prove entries.headings(rest[..detail_count]).is_empty()
+      prove all_lines[..at + detail_count] == all_lines[..at] + rest[..detail_count]
+      prove entries.headings(all_lines[..at + detail_count]) == entries.headings(all_lines[..at])
       at += detail_count
-    } else if is_style(line) {
-      if not style_keys.add(line.style_key()) {
-        fail line.problem("style {line.value} is listed twice")
-      }
-
-      found.styles.push(line.value)
     } else {
       fail line.problem(
         "expected pile, total, incident, equation, mistake or style, not '{line.key}'"
