@@ -58,7 +58,7 @@ A `mistake` needs `too high` or `too low`, and its other lines are optional. Lis
 | Line | What it gives |
 |-|-|
 | `too high`, `too low` | The figures that the mistake leaves wrong |
-| `too high in other style`, `too low in other style` | The same for a second style, as when a ballot is put in the wrong pile |
+| `too high in other style`, `too low in other style` | The same for a second style, as when a ballot is put in the wrong pile. A mistake that does the same to both styles is offered only one way round |
 | `ballots` | How many ballots it can involve, or 1 if it's left out. In a mistake within one style, `all voted` means as many as were entered for `voted` |
 | `fits note` | The incident that makes it likelier |
 | `recount` | Piles that would show it, besides those that it leaves wrong |
@@ -88,7 +88,7 @@ Each `style` needs every pile and total, in digits alone. A `note` has a number 
 - **The sheet carries those counts and true verdicts.** For each style, in order, its text has a heading that says BALANCED or NOT BALANCED by whether all its equations hold, the name and count of each pile, total and incident that's in an equation, and each equation's "holds" or "OFF BY" line with the right gap. The result after them says BALANCED if every equation holds in every style, and NOT BALANCED otherwise. Neither another style's surplus nor an explanation has any say in these.
 - **It has the labels:** a numbered UNCONFIRMED for each explanation, and an "Unconfirmed:" for each pile or record that's listed because of one.
 - **That sheet is all that's printed, and the exit code follows it:** 0 if every equation holds in every style, and 1 otherwise. If a file is refused or the output is lost, it's 2 or 3.
-- **The check on explanations is exact.** It accepts just those that are one to three known mistakes of at least one ballot each, close every equation of every style that they name, and leave no figure below zero.
+- **The check on explanations is exact.** It accepts just those that are one to three known mistakes of at least one ballot each, close every equation of every style that they name, and leave no figure below zero. A mistake that does the same to both styles also has to have the earlier style first, so it's never accepted both ways round.
 
 The proof about the sheet says that its text contains those phrases in that order. It doesn't say what stands between them. The proofs take the equations and mistakes as they were read from the rules file, and don't rule out a crash.
 
@@ -97,7 +97,7 @@ The proof about the sheet says that its text contains those phrases in that orde
 **Only tested:**
 - Reading the rest of the rules file and each note, splitting a file into lines, matching names, which problem a refusal names, and that a valid file is accepted.
 - The rest of the sheet: that it has no second verdict, names a mistake only after its label, and has the right working, notes and words for each explanation. The tests read back the sheets of made-up rules and counts, and undo each printed explanation to see that it balances.
-- That the search misses no explanation that it should offer (NOTES.md says which), and their order. It's compared with a model that tries every combination, and has to explain days with planted mistakes.
+- That the search misses no explanation that it should offer (NOTES.md says which), even where a mistake has only one way round, that it repeats none, and their order. It's compared with a model that tries every combination, and has to explain days with planted mistakes.
 - The piles to recount and the records to check, which are compared with a plain model.
 
 ## Speed

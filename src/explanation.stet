@@ -89,9 +89,19 @@ spec fn is_listed(office: Rules, entered: Counts, guess: Guess) -> Bool {
     }
 }
 
+// A mistake that does the same to both styles has the earlier style first.
+spec fn is_right_way_round(office: Rules, guess: Guess) -> Bool {
+  mistake = office.mistakes.get(guess.mistake) else return false
+  other = guess.other_style else return true
+  guess.style < other
+    or (any term in mistake.errors { not mistake.other_errors.has(term) })
+    or (any term in mistake.other_errors { not mistake.errors.has(term) })
+}
+
 pub spec fn explains(office: Rules, entered: Counts, guesses: [Guess]) -> Bool {
   1 <= guesses.size <= 3 and every guess in guesses {
     is_listed(office, entered, guess)
+      and is_right_way_round(office, guess)
       and closes(office, entered, guesses, guess.style)
       and is_possible(office, entered, guesses, guess.style)
       and (if guess.other_style is some(other) {
@@ -113,11 +123,15 @@ pub fn is_exact(office: Rules, entered: Counts, guesses: [Guess]) -> Bool {
 }
 
 fn is_known(office: Rules, entered: Counts, guess: Guess) -> Bool {
-  claim result == is_listed(office, entered, guess)
+  claim result == (is_listed(office, entered, guess) and is_right_way_round(office, guess))
 
   mistake = office.mistakes[guess.mistake]
   if guess.ballots == 0 or guess.other_style == some(guess.style) { return false }
   if mistake.has_two_styles() != (guess.other_style is not none) { return false }
+  if guess.other_style is some(other) and other < guess.style and mistake.is_symmetric() {
+    return false
+  }
+
   mistake.amounts.any(amount => amount.ballots_in(entered.styles[guess.style]) == guess.ballots)
 }
 

@@ -50,3 +50,12 @@ test "a mistake involves at least one ballot" {
   expect accepts([empty_bin], [guess("box was over", 1)])
   expect not accepts([empty_bin], [guess("box was over", 1), guess("scanned later", 0)])
 }
+
+test "a mistake that does the same to both styles has the earlier one first" {
+  var office = example_office()
+  (forward, backward) =
+    (guess("another style's pile", 1, 0, 1), guess("another style's pile", 1, 1, 0))
+  office.mistakes[forward.mistake].other_errors[0].sign = :minus
+  entered = example_counts([style_text("B", voted: 59), style_text("A", voted: 59)])
+  expect is_exact(office, entered, [forward]) and not is_exact(office, entered, [backward])
+}

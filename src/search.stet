@@ -60,7 +60,7 @@ pub fn Search.explain(self, style: StyleId) -> List<Explanation> {
   for found in ranked {
     if not explanation.is_exact(@office, @entered, found.guesses)
         or not found.guesses.any(guess => guess.names(style)) {
-      panic("the search proposed an explanation that doesn't close its equations")
+      panic("the search proposed an explanation that fails its check")
     }
   }
 
