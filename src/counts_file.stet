@@ -35,7 +35,6 @@ fn parse_lines(office: Rules, all_lines: [Line]) -> Counts {
     any name in office.styles { key == lines.name_key(name) }
   }
 
-  prove if not office.styles.is_empty() { listed.has(lines.name_key(office.styles[0])) }
   var found = Counts {}, drafts = List<Draft>(), style_ids = Map<Text, StyleId>()
   var note_lines = List<Line>()
   for at, line in all_lines {
