@@ -45,6 +45,8 @@ pub fn parse(text: Str) -> Rules {
       rest = all_lines[at..]
       detail_count = rest.find_where(next => is_declaration(next)) else rest.size
       found.mistakes.push(parse_mistake(found, line, name, rest[..detail_count]))
+
+      // A mistake's details hide no style.
       prove every detail in rest[..detail_count] { not is_style(detail) }
       prove entries.headings(rest[..detail_count]).is_empty()
       prove all_lines[..at + detail_count] == all_lines[..at] + rest[..detail_count]
