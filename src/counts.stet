@@ -9,9 +9,9 @@ pub type Count = Int where 0 <= it <= max_count
 // A position in `Counts.styles`.
 pub type StyleId = Size
 
-// `values` has a count for each of the rules' figures. An incident's is the total of this style's
-// notes of that incident.
-pub data Style { name: Text, values: List<Count> }
+// `values` has the last count of each of the rules' figures. An incident's is the total of this
+// style's notes of that incident. `earlier` has each recounted figure's other counts, oldest first.
+pub data Style { name: Text, values: List<Count>, earlier: Map<FigureId, List<Count>> = Map() }
 
 // A note has no style if nobody knows which it was, as when a ballot jams inside the scanner.
 pub data Note { incident: FigureId, ballots: Count, style: StyleId?, text: Text }

@@ -2,12 +2,24 @@
 import ./counts { Count, Counts, Note, Style, StyleId, max_count, parse_count }
 import ./entries
 import ./lines { Line, Problem }
-import ./rules { Rules }
+import ./rules { FigureId, Rules }
 
-// The file's own keys. Any other is a figure's name.
+// The file's own keys. Any other is a recount or a figure's name.
 pub type Keyword = place | style | note | remark
 
 pub fn keyword(line: Line) -> Keyword? { Keyword.from_name(lines.name_key(line.key)) }
+
+// By itself, `recount` is a figure's name.
+pub fn is_recount(line: Line) -> Bool {
+  line.key.cut(' ') is (word, some(_)) and lines.name_key(word) == "recount"
+}
+
+// The figure's name and the style's, from a key such as "recount voted in Ward 2".
+pub fn recount_names(line: Line) -> (Text, Text)? {
+  words = line.key.words().list()
+  if words.size < 4 or lines.name_key(words[2]) != "in" { return none }
+  (words[1], words[3..].join(" "))
+}
 
 // A style whose figures are still being read.
 data Draft { heading: Line, entered: List<Count?> }
@@ -36,7 +48,6 @@ fn parse_lines(office: Rules, all_lines: [Line]) -> Counts {
   }
 
   var found = Counts {}, drafts = List<Draft>(), style_ids = Map<Text, StyleId>()
-  var note_lines = List<Line>()
   for at, line in all_lines {
     invariant drafts.size == entries.headings(all_lines[..at]).size
     invariant every id, draft in drafts {
@@ -64,9 +75,9 @@ fn parse_lines(office: Rules, all_lines: [Line]) -> Counts {
           entered: List<Count?>.filled(office.figures.size, none),
         })
       }
-      some(:note) => note_lines.push(line)
+      some(:note) => {}
       some(:remark) => found.remarks.push(line.value)
-      none => enter_figure(office, edit drafts, line)
+      none => if not is_recount(line) { enter_figure(office, edit drafts, line) }
     }
   }
 
@@ -78,12 +89,16 @@ fn parse_lines(office: Rules, all_lines: [Line]) -> Counts {
     }
   }
 
-  // These come last, since a note may name a style that's further down.
-  for line in note_lines {
+  // Notes and recounts come last, since they may name a style that's further down.
+  for line in all_lines {
     invariant entries.is_as_entered(office, all_lines, found)
     invariant entries.has_listed_styles(office, found)
 
-    add_note(edit found, line, parse_note(office, style_ids, line))
+    if is_recount(line) {
+      add_recount(office, style_ids, edit found.styles, line)
+    } else if keyword(line) is some(:note) {
+      add_note(edit found, line, parse_note(office, style_ids, line))
+    }
   }
 
   if found.styles.is_empty() {
@@ -116,8 +131,7 @@ fn new_style_key(listed: Set<Text>, style_ids: Map<Text, StyleId>, line: Line) -
 }
 
 fn enter_figure(office: Rules, edit drafts: [Draft], line: Line) {
-  figure = office.find_figure(line.key)
-    else fail line.problem("the rules have no pile or total named '{line.key}'")
+  figure = find_figure(office, line, line.key)
   if office.figures[figure].kind is :incident {
     fail line.problem("'{line.key}' is an incident, so write 'note: 1 {line.key} in STYLE'")
   }
@@ -131,7 +145,15 @@ fn enter_figure(office: Rules, edit drafts: [Draft], line: Line) {
     fail line.problem("'{line.key}' is entered twice for style {draft.heading.value}")
   }
 
-  draft.entered[figure] = parse_count(line.value)
+  draft.entered[figure] = count_on(line)
+}
+
+fn find_figure(office: Rules, line: Line, name: Str) -> FigureId {
+  office.find_figure(name) else fail line.problem("the rules have no pile or total named '{name}'")
+}
+
+fn count_on(line: Line) -> Count {
+  parse_count(line.value)
     else fail line.problem("'{line.key}' needs a count in digits alone, from 0 to {max_count}")
 }
 
@@ -188,10 +210,11 @@ fn parse_note(office: Rules, style_ids: Map<Text, StyleId>, line: Line) -> Note 
   }
 
   if words.size == 3 or not words[2].equals_no_case_ascii("in") { fail malformed }
-  style_name = words[3..].join(" ")
-  style = style_ids.get(lines.name_key(style_name))
-    else fail line.problem("there's no style named '{style_name}'")
-  Note { incident, ballots, style, text }
+  Note { incident, ballots, style: find_style(style_ids, line, words[3..].join(" ")), text }
+}
+
+fn find_style(style_ids: Map<Text, StyleId>, line: Line, name: Str) -> StyleId {
+  style_ids.get(lines.name_key(name)) else fail line.problem("there's no style named '{name}'")
 }
 
 fn add_note(edit found: Counts, line: Line, take note: Note) {
@@ -202,4 +225,18 @@ fn add_note(edit found: Counts, line: Line, take note: Note) {
   }
 
   found.notes.push(note)
+}
+
+fn add_recount(office: Rules, style_ids: Map<Text, StyleId>, edit styles: [Style], line: Line) {
+  (name, style_name) = recount_names(line)
+    else fail line.problem("write a recount as 'recount FIGURE in STYLE: COUNT'")
+  figure = find_figure(office, line, name)
+  if office.figures[figure].kind is :incident {
+    fail line.problem("'{name}' is an incident, and only a pile or a total can be recounted")
+  }
+
+  edit style = styles[find_style(style_ids, line, style_name)]
+  count = count_on(line)
+  style.earlier.get_or_insert(figure, []).push(style.values[figure])
+  style.values[figure] = count
 }

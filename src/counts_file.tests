@@ -112,3 +112,55 @@ test "the first missing style is named, even if a note names another" {
     message: "style B is listed in the rules, but has no counts",
   }
 }
+
+test "recounts follow the first count, wherever they stand" (a: Count, b: Count, c: Count) {
+  found = read("""
+    RECOUNT Voted IN drop  in b: {b}
+    style: Drop in B
+    recount given in A: 6
+    given: 7
+    voted: {a}
+    {style_a}
+    recount voted in Drop in B : {c}
+    """)
+  expect found.styles.map(style => style.values) == [[7, c, 0, 0], [6, 4, 0, 0]]
+  expect found.styles[0].earlier.keys() == [1] and found.styles[0].earlier[1] == [a, b]
+  expect found.styles[1].earlier.keys() == [0] and found.styles[1].earlier[0] == [5]
+}
+
+test "a recounted figure still needs its first count, exactly once" {
+  expect refusal("style: A\ngiven: 5\nrecount voted in A: 5")
+    == "1: style A has no count for 'voted'"
+  expect refusal("{style_a}recount voted in A: 5\nvoted: 5")
+    == "5: 'voted' is entered twice for style A"
+}
+
+test "a bad recount is refused" {
+  for words in ["voted", "voted in", "voted A", "voted at A", "in A", "voted given in A"] {
+    expect refusal("{style_a}recount {words}: 4")
+      == "4: write a recount as 'recount FIGURE in STYLE: COUNT'"
+  }
+
+  expect refusal("{style_a}recount: 4") == "4: the rules have no pile or total named 'recount'"
+  expect refusal("{style_a}recount voted in B: 4") == "4: there's no style named 'B'"
+  expect refusal("{style_a}recount votes in A: 4")
+    == "4: the rules have no pile or total named 'votes'"
+  expect refusal("{style_a}recount fled in A: 1")
+    == "4: 'fled' is an incident, and only a pile or a total can be recounted"
+  value = each("", "-1", "+1", "1.0", "1 2", "1,200", "4: by Ann", "1000000000")
+  expect refusal("{style_a}recount voted in A: {value}\nrecount voted in A: 4")
+    == "4: 'recount voted in A' needs a count in digits alone, from 0 to 999999999"
+}
+
+test "of a bad note and a bad recount, the first is reported" {
+  (note, recount) = ("note: 1 jam in B\n", "recount voted in C: 4\n")
+  expect refusal("{note}{recount}{style_a}") == "1: there's no style named 'B'"
+  expect refusal("{recount}{note}{style_a}") == "1: there's no style named 'C'"
+}
+
+test "a figure can be named 'recount' or 'in'" {
+  office = rules_file.parse("total in: Given\npile recount: Set aside\nequation A: in = recount")
+  text = "style: in\nin: 1\nRecount : 2\nrecount in in in: 3\nrecount recount in in: 4"
+  style = parse(office, text).styles[0]
+  expect style.values == [3, 4] and style.earlier.values() == [[1], [2]]
+}

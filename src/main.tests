@@ -379,3 +379,19 @@ test "a figure can be named in Hindi" with scenarios {
     """
   expect_run(office, entered, CommandResult { exit_code: 1, stdout })
 }
+
+test "a recount doesn't stand in for the first count" with scenarios {
+  expect_run(
+    scanner_rules,
+    "style: A\nscanned: 10\nrecount voted in A: 10\n",
+    refused("counts, line 1: style A has no count for 'voted'"),
+  )
+}
+
+test "a recount has to name its style" with scenarios {
+  expect_run(
+    scanner_rules,
+    "style: A\nscanned: 10\nvoted: 11\nrecount voted: 10\n",
+    refused("counts, line 4: write a recount as 'recount FIGURE in STYLE: COUNT'"),
+  )
+}
