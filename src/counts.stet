@@ -1,5 +1,5 @@
 // What the poll workers enter: each ballot style's figures, and the day's notes.
-import ./rules { FigureId }
+import ./rules { FigureId, Rules }
 
 // Far more than any election has, and small enough that sums of counts can't overflow.
 pub const max_count = 999_999_999
@@ -12,6 +12,18 @@ pub type StyleId = Size
 // `values` has the last count of each of the rules' figures. An incident's is the total of this
 // style's notes of that incident. `earlier` has each recounted figure's other counts, oldest first.
 pub data Style { name: Text, values: List<Count>, earlier: Map<FigureId, List<Count>> = Map() }
+
+// The first count, and then each recount.
+pub fn Style.counts_of(self, figure: FigureId) -> List<Count> {
+  (@earlier.get(figure) else []) + [@values[figure]]
+}
+
+// A total is never agreed, since a wrong tape reads the same twice.
+pub fn Style.is_agreed(self, office: Rules, figure: FigureId) -> Bool {
+  @earlier.get(figure) is some(before)
+    and before.last() == some(@values[figure])
+    and office.figures[figure].kind is :pile
+}
 
 // A note has no style if nobody knows which it was, as when a ballot jams inside the scanner.
 pub data Note { incident: FigureId, ballots: Count, style: StyleId?, text: Text }

@@ -1,6 +1,6 @@
 // Makes up rules and counts, for the tests that need more kinds of them than the example has.
 import random { Rng }
-import ./counts { Counts, Note, Style }
+import ./counts { Count, Counts, Note, Style }
 import ./rules { Equation, Figure, Kind, Mistake, Rules, Sign, Term }
 
 // The last incident is in no equation, so its notes needn't name a style.
@@ -98,6 +98,30 @@ pub fn random_counts(edit rng: Rng) -> Counts {
   entered
 }
 
+// Gives some piles and totals one or two earlier counts, which are often the same as the last.
+pub fn add_recounts(edit rng: Rng, edit entered: Counts) {
+  for edit style in entered.styles {
+    for figure in 0..first_incident {
+      if not rng.chance(0.4) { continue }
+      for _ in 0..1 + rng.below(2) {
+        count: Count = if rng.chance(0.5) { style.values[figure] } else { rng.below(3) }
+        style.earlier.get_or_insert(figure, []).push(count)
+      }
+    }
+  }
+}
+
+// The models use this and `is_agreed` in place of the program's own.
+pub fn all_counts(style: Style, figure: Size) -> List<Count> {
+  var found = List<Count>()
+  if style.earlier.has(figure) { found += style.earlier[figure] }
+  found + [style.values[figure]]
+}
+
+pub fn is_agreed(style: Style, figure: Size) -> Bool {
+  kinds[figure] is :pile and all_counts(style, figure).last_items(2) is [a, b] and a == b
+}
+
 fn side_text(office: Rules, terms: [Term]) -> Text {
   terms
     .map(term => "{if term.sign is :plus { "+" } else { "-" }} {office.figures[term.figure].name}")
@@ -142,12 +166,17 @@ pub fn rules_text(office: Rules) -> Text {
   text
 }
 
-pub fn counts_text(office: Rules, entered: Counts) -> Text {
-  var text = ""
+// The recounts are scattered among the other lines, with the last figure's first.
+pub fn counts_text(edit rng: Rng, office: Rules, entered: Counts) -> Text {
+  var text = "", recounts = List<Text>()
   for style in entered.styles {
     text.add("style: {style.name}\n")
     for id, figure in office.figures {
-      if figure.kind is not :incident { text.add("{figure.name}: {style.values[id]}\n") }
+      if figure.kind is :incident { continue }
+      found = all_counts(style, id)
+      text.add("{figure.name}: {found[0]}\n")
+      recounts =
+        found[1..].map(count => "recount {figure.name} in {style.name}: {count}") + recounts
     }
   }
 
@@ -156,5 +185,12 @@ pub fn counts_text(office: Rules, entered: Counts) -> Text {
     text.add("note: {note.ballots} {office.figures[note.incident].name}{place}\n")
   }
 
-  text
+  var all_lines = text.lines().map(line => "{line}"), at = 0
+  for line in recounts {
+    at += rng.below(min(all_lines.size - at, 3) + 1)
+    all_lines.insert(at, line)
+    at += 1
+  }
+
+  all_lines.join("\n")
 }

@@ -395,3 +395,103 @@ test "a recount has to name its style" with scenarios {
     refused("counts, line 4: write a recount as 'recount FIGURE in STYLE: COUNT'"),
   )
 }
+
+test "every count and recount is on the sheet" with scenarios {
+  office = """
+    total scanned: Scanner total
+    pile voted: Ballot box
+    equation Scanner: scanned = voted
+    mistake: The ballot box was overcounted
+      too high: voted
+      ballots: 1, 2
+    """
+  entered = """
+    recount voted in Ward 2: 20
+    style: A
+    scanned: 53
+    voted: 36
+    style: Ward 2
+    scanned: 20
+    Recount VOTED in a: 35
+    voted: 200
+    recount scanned in A: 35
+    recount voted in A: 35
+    remark: Both judges watched the recounts.
+    """
+  stdout = """
+    RECONCILIATION SHEET
+
+    STYLE A: BALANCED
+      scanned  35  record      Scanner total (recounted)
+      voted    35  hand count  Ballot box (recounted)
+
+      Scanner: holds
+           35 = scanned 35
+           35 = voted 35
+
+    STYLE Ward 2: BALANCED
+      scanned  20  record      Scanner total
+      voted    20  hand count  Ballot box (recounted)
+
+      Scanner: holds
+           20 = scanned 20
+           20 = voted 20
+
+    NOTES FROM THE DAY
+      - Both judges watched the recounts.
+
+    RECOUNTS
+      - Scanner total, style A: 53, then 35
+      - Ballot box, style A: 36, then 35, then 35 (agreed)
+      - Ballot box, style Ward 2: 200, then 20
+
+    RESULT: BALANCED. Every equation holds in every style.
+
+    """
+  expect_run(office, entered, CommandResult { exit_code: 0, stdout })
+}
+
+test "the last count decides, even if an earlier one would balance" with scenarios {
+  office = """
+    total scanned: Scanner total
+    pile voted: Ballot box
+    equation Scanner: scanned = voted
+    mistake: The ballot box was overcounted
+      too high: voted
+      ballots: 1, 2
+    """
+  entered = """
+    style: A
+    scanned: 10
+    voted: 10
+    recount voted in A: 10
+    recount voted in A: 11
+    """
+  stdout = """
+    RECONCILIATION SHEET
+
+    STYLE A: NOT BALANCED
+      scanned  10  record      Scanner total
+      voted    11  hand count  Ballot box (recounted)
+
+      Scanner: OFF BY 1
+           10 = scanned 10
+           11 = voted 11
+
+      Possible explanations, likeliest first:
+      1. UNCONFIRMED. This would leave no gap in style A:
+         - The ballot box was overcounted (1 ballot)
+           If so, 'voted' in style A is 1 too high.
+
+    RECOUNTS
+      - Ballot box, style A: 10, then 10, then 11
+
+    RESULT: NOT BALANCED. Gaps remain in style A.
+
+    PILES TO RECOUNT FIRST
+      1. Ballot box, style A
+         Unconfirmed: The ballot box was overcounted
+
+    """
+  expect_run(office, entered, CommandResult { exit_code: 1, stdout })
+}

@@ -12,7 +12,7 @@ import ./sheet
 
 data Day { office: Rules, entered: Counts, open: List<Finding>, printed: Text }
 
-// Now and then, a figure is `large`.
+// Now and then, a figure is `large`. Half the days have recounts.
 fn made_up_day(seed: Int, large: Count) -> Day {
   var rng = random.new(seed)
   var office = made_up.random_rules(edit rng)
@@ -23,8 +23,10 @@ fn made_up_day(seed: Int, large: Count) -> Day {
     if rng.chance(0.2) { style.values[rng.below(3)] = large }
   }
 
+  if rng.chance(0.5) { made_up.add_recounts(edit rng, edit entered) }
+
   read_rules = rules_file.parse(made_up.rules_text(office))
-  read_counts = counts_file.parse(read_rules, made_up.counts_text(office, entered))
+  read_counts = counts_file.parse(read_rules, made_up.counts_text(edit rng, office, entered))
   open = findings.collect(read_rules, read_counts, 1 + rng.below(5))
   Day { office, printed: sheet.render(read_rules, read_counts, open), entered, open }
 }
@@ -64,13 +66,14 @@ fn working(terms: [Term], values: [Int]) -> Text {
 }
 
 // What a style's section says before any explanation.
-fn expected_section(office: Rules, id: Int, values: [Int]) -> List<Text> {
+fn expected_section(office: Rules, id: Int, values: [Int], recounted: [Size]) -> List<Text> {
   var expected = List<Text>()
   expected.push("STYLE S{id}: {if balances(office, values) { "" } else { "NOT " }}BALANCED")
   for figure, source in ["record", "hand count", "hand count", "notes"] {
     is_used = office.equations.any(one => (one.left + one.right).any(term => term.figure == figure))
     if source != "notes" or is_used {
-      expected.push("f{figure} {values[figure]} {source} Figure{figure}")
+      mark = if recounted.has(figure) { " (recounted)" } else { "" }
+      expected.push("f{figure} {values[figure]} {source} Figure{figure}{mark}")
     }
   }
 
@@ -90,7 +93,7 @@ fn check_counts_and_verdicts(day: Day) {
 
   var open = List<Text>()
   for id, values in day.values() {
-    expected = expected_section(day.office, id, values)
+    expected = expected_section(day.office, id, values, day.entered.styles[id].earlier.keys())
     found = blocks(sections[id], 2).map(block => squeezed(block))
     expect found.first_items(expected.size) == expected
     expect (found.size == expected.size) == balances(day.office, values)
@@ -197,6 +200,25 @@ fn check_notes(day: Day) {
   expect found.trim_prefix("NOTES FROM THE DAY\n") == expected.join("")
 }
 
+fn check_recounts(day: Day) {
+  var expected = ""
+  for id, style in day.entered.styles {
+    for figure in 0..3 {
+      found = made_up.all_counts(style, figure)
+      if found.size == 1 { continue }
+      expected.add("  - Figure{figure}, style S{id}: {found[0]}")
+      for count in found[1..] { expected.add(", then {count}") }
+      expected.add(if made_up.is_agreed(style, figure) { " (agreed)\n" } else { "\n" })
+    }
+  }
+
+  if expected.is_empty() {
+    expect not day.printed.contains("RECOUNTS")
+  } else {
+    expect day.printed.contains("\n\nRECOUNTS\n{expected}\nRESULT: ")
+  }
+}
+
 fn number_in(word: Str) -> Int {
   word.trim_chars(ascii_set("fS")).to_int() else panic("a name ends with its number")
 }
@@ -209,6 +231,10 @@ test "the sheet has the day's notes, and the mistakes that were found" (seed: In
   day = made_up_day(seed, large)
   check_notes(day)
   check_findings(day)
+}
+
+test "the sheet has every recount, just above the result" (seed: Int, large: Count) {
+  check_recounts(made_up_day(seed, large))
 }
 
 test "a mistake is only ever named as unconfirmed" (seed: Int, large: Count) {
@@ -224,6 +250,7 @@ test "the made-up sheets have explanations, suspect piles and balanced results" 
   for seed in 0..2_000 {
     day = made_up_day(seed, 999_999_999)
     check_counts_and_verdicts(day)
+    check_recounts(day)
     check_findings(day)
     explanations += check_explanations(day)
     labeled += check_labels(day)

@@ -29,6 +29,7 @@ pub fn render(office: Rules, entered: Counts, open: [Finding]) -> Text {
 
   add_sections(edit sheet, office, entered, open)
   add_notes(edit sheet, office, entered)
+  add_recounts(edit sheet, office, entered)
   add_verdict(edit sheet, office, entered)
   piles = recount.plan(office, entered, open, :pile)
   add_checks(edit sheet, office, entered, "PILES TO RECOUNT FIRST", piles)
@@ -119,7 +120,8 @@ fn add_figure(edit sheet: Page, office: Rules, style: Style, id: FigureId, width
   sheet.state("  {figure.name} ")
   sheet.spaces(widths.name - unicode.display_width(figure.name) + widths.count - "{count}".size)
   sheet.state(" {count}  ")
-  sheet.add("{source(figure.kind).pad_end(widths.source)}  {figure.label}\n")
+  mark = if style.earlier.has(id) { " (recounted)" } else { "" }
+  sheet.add("{source(figure.kind).pad_end(widths.source)}  {figure.label}{mark}\n")
 }
 
 fn add_equation(edit sheet: Page, office: Rules, equation: Equation, style: Style) {
@@ -215,6 +217,22 @@ fn add_notes(edit sheet: Page, office: Rules, entered: Counts) {
   }
 
   for remark in entered.remarks { sheet.item(2, "- ", remark) }
+}
+
+fn add_recounts(edit sheet: Page, office: Rules, entered: Counts) {
+  claim sheet.stated == old sheet.stated
+
+  if entered.styles.all(style => style.earlier.is_empty()) { return }
+
+  sheet.heading("RECOUNTS")
+  for style in entered.styles {
+    for id, figure in office.figures {
+      if not style.earlier.has(id) { continue }
+      trail = style.counts_of(id).map(count => "{count}").join(", then ")
+      mark = if style.is_agreed(office, id) { " (agreed)" } else { "" }
+      sheet.item(2, "- ", "{figure.label}, style {style.name}: {trail}{mark}")
+    }
+  }
 }
 
 fn add_checks(edit sheet: Page, office: Rules, entered: Counts, title: Str, checks: [Check]) {

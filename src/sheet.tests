@@ -149,3 +149,13 @@ test "a remark is printed on a day with no notes" {
   expect sheet_for(small_rules, "style: A\ngiven: 5\nvoted: 5\nremark: It rained.")
     .contains("NOTES FROM THE DAY\n  - It rained.\n")
 }
+
+test "a long run of recounts wraps as a note does" {
+  recounts = List.filled_by(7, at => "recount voted in A: {1_001 + min(at, 5)}\n").join("")
+  expect sheet_for(small_rules, "style: A\ngiven: 5\nvoted: 1000\n{recounts}").contains("""
+    RECOUNTS
+      - Ballot box, style A: 1000, then 1001, then 1002, then 1003, then 1004, then
+        1005, then 1006, then 1006 (agreed)
+
+    """)
+}
