@@ -47,6 +47,7 @@ mistake: The unused ballots were undercounted
 mistake: A sealed pack of unused ballots was missed
   too low: unused
   ballots: 50
+  survives recount: yes
 
 mistake: A jammed ballot fell into the box without being scanned
   too low: scanned

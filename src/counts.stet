@@ -35,4 +35,8 @@ pub data Counts {
   remarks: List<Text> = [],
 }
 
+pub fn Counts.has_agreed_pile(self, office: Rules) -> Bool {
+  @styles.any(style => style.earlier.any((figure, _) => style.is_agreed(office, figure)))
+}
+
 pub fn parse_count(text: Str) -> Count? { Count.of(try text.parse_digits(10)) }

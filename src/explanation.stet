@@ -117,6 +117,7 @@ pub fn is_exact(office: Rules, entered: Counts, guesses: [Guess]) -> Bool {
 
   1 <= guesses.size <= max_mistakes and guesses.all(guess => {
     is_known(office, entered, guess)
+      and not is_ruled_out(office, entered, guess)
       and is_settled(office, entered, guesses, guess.style)
       and (guess.other_style is not some(other) or is_settled(office, entered, guesses, other))
   })
@@ -133,6 +134,12 @@ fn is_known(office: Rules, entered: Counts, guess: Guess) -> Bool {
   }
 
   mistake.amounts.any(amount => amount.ballots_in(entered.styles[guess.style]) == guess.ballots)
+}
+
+fn is_ruled_out(office: Rules, entered: Counts, guess: Guess) -> Bool {
+  office.is_ruled_out(guess.mistake, entered.styles[guess.style], is_other_style: false)
+    or (guess.other_style is some(other)
+      and office.is_ruled_out(guess.mistake, entered.styles[other], is_other_style: true))
 }
 
 fn is_settled(office: Rules, entered: Counts, guesses: [Guess], style: StyleId) -> Bool {

@@ -59,3 +59,18 @@ test "a mistake that does the same to both styles has the earlier one first" {
   entered = example_counts([style_text("B", voted: 59), style_text("A", voted: 59)])
   expect is_exact(office, entered, [forward]) and not is_exact(office, entered, [backward])
 }
+
+test "a mistake that leaves an agreed pile wrong is refused, in either of its styles" {
+  (both, misfiled) = (
+    style_text("A", voted: 59) + style_text("B", voted: 61),
+    guess("another style's pile", 1, 0, 1),
+  )
+  expect not accepts([both, each("recount voted in A: 59", "recount voted in B: 61")], [misfiled])
+  expect accepts([both, "recount unused in A: 130", "recount scanned in B: 60"], [misfiled])
+}
+
+test "it's refused even if another mistake would offset it" {
+  guesses = [guess("box was over", 1), guess("box was under", 1), guess("checked in twice", 1)]
+  expect accepts([style_text("A", checkins: 71)], guesses)
+  expect not accepts([style_text("A", checkins: 71), "recount voted in A: 60"], guesses)
+}

@@ -99,7 +99,9 @@ pub fn random_counts(edit rng: Rng) -> Counts {
 }
 
 // Gives some piles and totals one or two earlier counts, which are often the same as the last.
-pub fn add_recounts(edit rng: Rng, edit entered: Counts) {
+// Some of the mistakes survive them.
+pub fn add_recounts(edit rng: Rng, edit office: Rules, edit entered: Counts) {
+  for edit mistake in office.mistakes { mistake.survives_recount = rng.chance(0.25) }
   for edit style in entered.styles {
     for figure in 0..first_incident {
       if not rng.chance(0.4) { continue }
@@ -159,6 +161,7 @@ pub fn rules_text(office: Rules) -> Text {
     text.add("mistake: {mistake.label}\n  ballots: {amounts.join(", ")}\n")
     text.add(errors_text(office, mistake.errors, ""))
     text.add(errors_text(office, mistake.other_errors, " in other style"))
+    if mistake.survives_recount { text.add("  survives recount: yes\n") }
     for id in mistake.recount { text.add("  recount: {office.figures[id].name}\n") }
     if mistake.incident is some(id) { text.add("  fits note: {office.figures[id].name}\n") }
   }

@@ -35,6 +35,17 @@ fn every_guess(office: Rules, entered: Counts) -> List<Guess> {
   guesses
 }
 
+fn is_ruled_out(office: Rules, entered: Counts, guess: Guess) -> Bool {
+  known = office.mistakes[guess.mistake]
+  var wrong = known.errors.map(term => (guess.style, term.figure))
+  if guess.other_style is some(other) {
+    wrong += known.other_errors.map(term => (other, term.figure))
+  }
+
+  not known.survives_recount
+    and wrong.any(((style, figure)) => made_up.is_agreed(entered.styles[style], figure))
+}
+
 fn every_combination(guesses: [Guess]) -> List<List<Guess>> {
   var combinations = List<List<Guess>>()
   for a in 0..guesses.size {
@@ -122,7 +133,8 @@ fn rank(
 fn compare_with_model(office: Rules, entered: Counts) -> List<List<Guess>> {
   var compared = List<List<Guess>>()
   styles = List.filled_by(entered.styles.size, id => id)
-  exact = every_combination(every_guess(office, entered)).filter(guesses => {
+  allowed = every_guess(office, entered).filter(guess => not is_ruled_out(office, entered, guess))
+  exact = every_combination(allowed).filter(guesses => {
     styles.all(id => not involves(guesses, id) or balances_without(office, entered, guesses, id))
   })
 
@@ -184,4 +196,26 @@ test "a mistake is offered one way round just if it does the same to both styles
 test "the mirrored mistakes reach explanations of every length" {
   found = List.filled_by(1_000, seed => seed).flat_map(seed => compare_with_mirrored(seed))
   for length in 1..=3 { expect found.count(guesses => guesses.size == length) >= 50 }
+}
+
+// Returns the explanations that the recounts took away, and those that they brought to light.
+fn compare_after_recounts(seed: Int) -> (List<List<Guess>>, List<List<Guess>>) {
+  var rng = random.new(seed)
+  var office = random_rules(edit rng), entered = random_counts(edit rng)
+  if rng.chance(0.3) { made_up.mirror(edit rng, edit office.mistakes[0]) }
+  before = compare_with_model(office, entered)
+  made_up.add_recounts(edit rng, edit office, edit entered)
+  after = compare_with_model(office, entered)
+  (before.filter(one => not after.has(one)), after.filter(one => not before.has(one)))
+}
+
+test "after recounts, the search finds what the mistakes that are left explain" (seed: Int) {
+  _ = compare_after_recounts(seed)
+}
+
+test "the made-up recounts both take explanations away and bring others to light" {
+  set_time_limit(120s)
+  changes = List.filled_by(6_000, seed => compare_after_recounts(seed))
+  expect changes.count(((gone, _)) => not gone.is_empty()) >= 100
+  expect changes.count(((_, new)) => not new.is_empty()) >= 30
 }

@@ -29,7 +29,8 @@ pub fn Move.unnoted(self) -> Int {
 
 pub type Moves { pub readonly all: List<Move>, effects: Set<Gaps> }
 
-// `noted` has the number of ballots in the whole day's notes of each incident.
+// Leaves out the moves that the style's own recounts rule out. `noted` has the number of ballots in
+// the whole day's notes of each incident.
 pub fn Moves.new(office: Rules, style: Style, noted: [Int]) -> Moves {
   var all = List<Move>()
   for id, mistake in office.mistakes {
@@ -50,6 +51,7 @@ pub fn Moves.new(office: Rules, style: Style, noted: [Int]) -> Moves {
     }
   }
 
+  all.retain(move => not office.is_ruled_out(move.mistake, style, move.is_other_style))
   Moves.of(all)
 }
 

@@ -23,7 +23,7 @@ fn made_up_day(seed: Int, large: Count) -> Day {
     if rng.chance(0.2) { style.values[rng.below(3)] = large }
   }
 
-  if rng.chance(0.5) { made_up.add_recounts(edit rng, edit entered) }
+  if rng.chance(0.5) { made_up.add_recounts(edit rng, edit office, edit entered) }
 
   read_rules = rules_file.parse(made_up.rules_text(office))
   read_counts = counts_file.parse(read_rules, made_up.counts_text(edit rng, office, entered))
@@ -172,9 +172,12 @@ fn expected_guess(office: Rules, guess: Guess, fits_notes: Bool) -> (Text, Text)
 // The sheet names the mistakes that were found, and says so if there are none or more.
 fn check_findings(day: Day) {
   sections = blocks(day.printed, 0).filter(section => section.starts_with("STYLE"))
+  has_agreed = day.entered.styles.any(style => [1, 2].any(pile => made_up.is_agreed(style, pile)))
+  ending = if has_agreed { "fits these gaps and the recounts" } else { "closes these gaps" }
   for finding in day.open {
     section = sections[finding.style]
     expect section.contains("No combination") == finding.explanations.is_empty()
+    expect section.ends_with("known mistakes {ending}.\n") == finding.explanations.is_empty()
     expect section.contains("--all to see {finding.omitted} more") == (finding.omitted > 0)
 
     entries = blocks(section, 2).filter(entry => entry.contains("Mistake"))

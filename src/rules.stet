@@ -37,8 +37,9 @@ pub data Mistake {
   errors: List<Term> = [],
   other_errors: List<Term> = [],
   amounts: List<Amount> = [],
-  incident: FigureId? = none,    // a note of this makes the mistake likelier
-  recount: List<FigureId> = [],  // piles to recount besides those that it leaves wrong
+  incident: FigureId? = none,      // a note of this makes the mistake likelier
+  recount: List<FigureId> = [],    // piles to recount besides those that it leaves wrong
+  survives_recount: Bool = false,  // a recount could make it again
 }
 
 pub fn Mistake.has_two_styles(self) -> Bool { not @other_errors.is_empty() }
@@ -46,6 +47,10 @@ pub fn Mistake.has_two_styles(self) -> Bool { not @other_errors.is_empty() }
 // Whether it does the same to both styles, so that its two ways round are one.
 pub fn Mistake.is_symmetric(self) -> Bool {
   @errors.all(error => @other_errors.has(error)) and @other_errors.all(error => @errors.has(error))
+}
+
+pub fn Mistake.errors_as(self, is_other_style: Bool) -> [Term] {
+  if is_other_style { @other_errors } else { @errors }
 }
 
 pub data Rules {
@@ -86,6 +91,13 @@ pub fn Rules.find_figure_of(self, kind: Kind, name: Str) -> FigureId? {
 
 pub fn Rules.is_in_an_equation(self, figure: FigureId) -> Bool {
   @equations.any(equation => equation.has_figure(figure))
+}
+
+// Whether a style's agreed piles show that it didn't play this part in the mistake.
+pub fn Rules.is_ruled_out(self, mistake: Size, style: Style, is_other_style: Bool) -> Bool {
+  known = @mistakes[mistake]
+  not known.survives_recount
+    and known.errors_as(is_other_style).any(error => style.is_agreed(self, error.figure))
 }
 
 pub fn Equation.has_figure(self, figure: FigureId) -> Bool {

@@ -183,7 +183,16 @@ fn add_detail(known: Rules, edit mistake: Mistake, line: Line) {
     "recount" => {
       mistake.recount = line.value.split(',').map(name => parse_name_of(:pile, known, line, name))
     }
+    "survives recount" => mistake.survives_recount = parse_yes_or_no(line)
     else => fail line.problem("a mistake can't have a '{line.key}:' line")
+  }
+}
+
+fn parse_yes_or_no(line: Line) -> Bool {
+  match lines.name_key(line.value) {
+    "yes" => true
+    "no" => false
+    else => fail line.problem("'{line.key}' has to be yes or no")
   }
 }
 

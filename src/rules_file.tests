@@ -100,6 +100,17 @@ test "a bad mistake is refused" {
     == "6: expected numbers from 1 to 999999999 or 'all FIGURE', separated by commas"
 }
 
+test "a mistake survives a recount only if it says yes, once" {
+  start = "equation A: given = voted\nmistake: M\ntoo low: voted\n"
+  (line, survives) =
+    each(("", false), ("survives recount: no", false), ("Survives Recount: YES", true))
+  expect parse("{figures}{start}{line}").mistakes[0].survives_recount == survives
+  expect refusal("{start}survives recount: {each("", "y", "true", "yes, no")}")
+    == "7: 'survives recount' has to be yes or no"
+  expect refusal("{start}survives recount: no\nSURVIVES recount: no")
+    == "8: this mistake already has a 'survives recount:' line"
+}
+
 test "a style can be listed wherever a declaration can stand" {
   var declarations: List<Text> = [
     "total given: Given",

@@ -147,8 +147,7 @@ fn Search.may_mend(self, move: Move, flaw: Flaw) -> Bool {
   match flaw {
     :gap_in(equation) => move.effect[equation] != 0
     :negative(figure) => {
-      mistake = @office.mistakes[move.mistake]
-      errors = if move.is_other_style { mistake.other_errors } else { mistake.errors }
+      errors = @office.mistakes[move.mistake].errors_as(move.is_other_style)
       errors.any(error => error.figure == figure and error.sign is :minus)
     }
   }
@@ -166,6 +165,10 @@ fn Search.extend_to_partners(
   is_symmetric = @office.mistakes[move.mistake].is_symmetric()
   for partner in attempt.remaining.keys() + @new_partners(attempt, style, move, effect) {
     if partner == style { continue }
+    if @office.is_ruled_out(move.mistake, @entered.styles[partner], not move.is_other_style) {
+      continue
+    }
+
     rest = subtract(@remaining_gaps(attempt, partner), effect)
     if not @moves[partner].can_close(rest, attempt.mistakes_left) { continue }
 

@@ -66,6 +66,16 @@ test "a longer explanation is offered first if the notes cover more of it" {
     == [[guess("scanned twice", 1), guess("emergency bin", 1)], miscount]
 }
 
+test "a ruled-out mistake doesn't hide longer explanations" {
+  expect explanations([style_text("A", voted: 61), "recount voted in A: 61"])
+    .has([guess("fell into", 1), guess("without being checked in", 1), guess("extra ballots", 1)])
+}
+
+test "a recount can miss a sealed pack again" {
+  expect explanations([style_text("A", unused: 80), "recount unused in A: 80"])
+    == [[guess("sealed pack", 50)]]
+}
+
 // Explains the first style, under rules of the test's own.
 fn explanations_under(rules_text: Str, counts_text: Str) -> List<List<Guess>> {
   office = rules_file.parse(rules_text)

@@ -55,10 +55,11 @@ fn add_verdict(edit sheet: Page, office: Rules, entered: Counts) {
 fn add_sections(edit sheet: Page, office: Rules, entered: Counts, open: [Finding]) {
   claim sheet.stated == old sheet.stated + phrases.of_sections(office, entered, open)
 
+  has_agreed_pile = entered.has_agreed_pile(office)
   for id, style in entered.styles {
     add_style(edit sheet, office, style)
     if open.first_where(finding => finding.style == id) is some(finding) {
-      add_finding(edit sheet, office, entered, finding)
+      add_finding(edit sheet, office, entered, finding, has_agreed_pile)
     }
   }
 }
@@ -145,12 +146,19 @@ fn add_side(edit sheet: Page, office: Rules, terms: [Term], style: Style) {
   sheet.item(4, "{total.pad_start(5)} = ", working.join(" "))
 }
 
-fn add_finding(edit sheet: Page, office: Rules, entered: Counts, finding: Finding) {
+fn add_finding(
+  edit sheet: Page,
+  office: Rules,
+  entered: Counts,
+  finding: Finding,
+  has_agreed_pile: Bool,
+) {
   claim sheet.stated == old sheet.stated + phrases.of_finding(finding)
 
   sheet.blank_line()
   if finding.explanations.is_empty() {
-    sheet.paragraph(2, "No combination of up to three known mistakes closes these gaps.")
+    ending = if has_agreed_pile { "fits these gaps and the recounts" } else { "closes these gaps" }
+    sheet.paragraph(2, "No combination of up to three known mistakes {ending}.")
     return
   }
 
