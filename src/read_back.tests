@@ -222,6 +222,26 @@ fn check_recounts(day: Day) {
   }
 }
 
+// Returns whether the sheet says that no pile is left.
+fn check_piles(day: Day) -> Bool {
+  listed = blocks(day.printed, 0).filter(section => section.starts_with("PILES")).join("")
+  is_done = day.printed.contains("\n\nNO PILE LEFT TO RECOUNT. Report any gap that remains.\n")
+  expect is_done == (listed.is_empty() and day.printed.contains("RESULT: NOT BALANCED"))
+  for id, values in day.values() {
+    failing =
+      day.office.equations.filter(one => add_up(one.left, values) != add_up(one.right, values))
+    for pile in [1, 2] {
+      if made_up.is_agreed(day.entered.styles[id], pile) {
+        expect not listed.contains("Figure{pile}, style S{id}\n")
+      } else if failing.any(one => (one.left + one.right).any(term => term.figure == pile)) {
+        expect listed.contains(", style S{id}\n")
+      }
+    }
+  }
+
+  is_done
+}
+
 fn number_in(word: Str) -> Int {
   word.trim_chars(ascii_set("fS")).to_int() else panic("a name ends with its number")
 }
@@ -240,6 +260,10 @@ test "the sheet has every recount, just above the result" (seed: Int, large: Cou
   check_recounts(made_up_day(seed, large))
 }
 
+test "no agreed pile is listed, and nobody is told to stop early" (seed: Int, large: Count) {
+  _ = check_piles(made_up_day(seed, large))
+}
+
 test "a mistake is only ever named as unconfirmed" (seed: Int, large: Count) {
   _ = check_labels(made_up_day(seed, large))
 }
@@ -249,7 +273,7 @@ test "undoing a printed explanation balances its styles" (seed: Int, large: Coun
 }
 
 test "the made-up sheets have explanations, suspect piles and balanced results" {
-  var explanations = 0, labeled = 0, balanced = 0
+  var explanations = 0, labeled = 0, balanced = 0, done = 0
   for seed in 0..2_000 {
     day = made_up_day(seed, 999_999_999)
     check_counts_and_verdicts(day)
@@ -257,8 +281,10 @@ test "the made-up sheets have explanations, suspect piles and balanced results" 
     check_findings(day)
     explanations += check_explanations(day)
     labeled += check_labels(day)
+    if check_piles(day) { done += 1 }
     if day.printed.contains("RESULT: BALANCED") { balanced += 1 }
   }
 
   expect explanations >= 500 and labeled - explanations >= 500 and balanced >= 10
+  expect done >= 10
 }

@@ -1,6 +1,6 @@
 // Decides which piles to recount first, and which records to read again.
 import ./balance
-import ./counts { Counts, StyleId }
+import ./counts { Counts, Style, StyleId }
 import ./explanation { Guess }
 import ./findings { Finding }
 import ./rules { FigureId, Kind, Rules }
@@ -13,10 +13,11 @@ pub data Check { style: StyleId, figure: FigureId, reason: Reason }
 
 // Lists the figures of one kind that are worth checking, each of them once, most useful first.
 pub fn plan(office: Rules, entered: Counts, open: [Finding], kind: Kind) -> List<Check> {
-  var checks = suspects(office, open).filter(check => office.figures[check.figure].kind == kind)
+  var checks = suspects(office, open)
+    .filter(check => is_worth_checking(office, entered.styles[check.style], check.figure, kind))
   with_suspects = Set.of(checks.map(check => check.style))
   for finding in open {
-    // Some pile is always worth recounting, but records are only questioned for want of any idea.
+    // Piles are recounted until they agree, but records are only questioned for want of any idea.
     if with_suspects.has(finding.style) { continue }
     if kind is :pile or finding.explanations.is_empty() {
       checks += in_open_equations(office, entered, finding.style, kind)
@@ -26,6 +27,10 @@ pub fn plan(office: Rules, entered: Counts, open: [Finding], kind: Kind) -> List
   checks.sort_by(check => priority(entered, check))
   var listed = Set<(StyleId, FigureId)>()
   checks.filter(check => listed.add((check.style, check.figure)))
+}
+
+fn is_worth_checking(office: Rules, style: Style, figure: FigureId, kind: Kind) -> Bool {
+  office.figures[figure].kind == kind and not style.is_agreed(office, figure)
 }
 
 // Among equally useful piles, a smaller one is quicker to count.
@@ -59,9 +64,9 @@ fn checks_for(office: Rules, guess: Guess, position: Int) -> List<Check> {
 fn in_open_equations(office: Rules, entered: Counts, style: StyleId, kind: Kind) -> List<Check> {
   open = office.equations.filter(equation => balance.gap(equation, entered.styles[style]) != 0)
   var checks = List<Check>()
-  for figure, declared in office.figures {
+  for figure in 0..office.figures.size {
     count = open.count(equation => equation.has_figure(figure))
-    if declared.kind == kind and count > 0 {
+    if count > 0 and is_worth_checking(office, entered.styles[style], figure, kind) {
       checks.push(Check { style, figure, reason: :in_open_equations(count) })
     }
   }

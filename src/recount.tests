@@ -73,9 +73,10 @@ fn model_plan(
   kind: Kind,
 ) -> Map<(StyleId, FigureId), (Int, Int, Int)> {
   var places = Map<(StyleId, FigureId), (Int, Int, Int)>()
-  figures =
+  of_kind =
     List.filled_by(office.figures.size, id => id).filter(id => office.figures[id].kind == kind)
   for id, style in entered.styles {
+    figures = of_kind.filter(figure => not made_up.is_agreed(style, figure))
     has_suspect = figures.any(figure => first_suspected(office, open, id, figure) is not none)
     is_explained = open.any(finding => finding.style == id and not finding.explanations.is_empty())
     for figure in figures {
@@ -97,8 +98,13 @@ fn model_plan(
 
 fn compare_with_model(seed: Int) {
   var rng = random.new(seed)
-  office = made_up.random_rules(edit rng)
-  entered = made_up.random_counts(edit rng)
+  var office = made_up.random_rules(edit rng), entered = made_up.random_counts(edit rng)
+  compare_plans(office, entered)
+  made_up.add_recounts(edit rng, edit office, edit entered)
+  compare_plans(office, entered)
+}
+
+fn compare_plans(office: Rules, entered: Counts) {
   open = findings.collect(office, entered, 5)
   for kind in [Kind.pile, Kind.total] {
     expected = model_plan(office, entered, open, kind)

@@ -31,8 +31,7 @@ pub fn render(office: Rules, entered: Counts, open: [Finding]) -> Text {
   add_notes(edit sheet, office, entered)
   add_recounts(edit sheet, office, entered)
   add_verdict(edit sheet, office, entered)
-  piles = recount.plan(office, entered, open, :pile)
-  add_checks(edit sheet, office, entered, "PILES TO RECOUNT FIRST", piles)
+  add_piles(edit sheet, office, entered, open)
   records = recount.plan(office, entered, open, :total)
   add_checks(edit sheet, office, entered, "RECORDS TO CHECK", records)
   sheet.text
@@ -240,6 +239,15 @@ fn add_recounts(edit sheet: Page, office: Rules, entered: Counts) {
       mark = if style.is_agreed(office, id) { " (agreed)" } else { "" }
       sheet.item(2, "- ", "{figure.label}, style {style.name}: {trail}{mark}")
     }
+  }
+}
+
+fn add_piles(edit sheet: Page, office: Rules, entered: Counts, open: [Finding]) {
+  piles = recount.plan(office, entered, open, :pile)
+  if piles.is_empty() and not open.is_empty() {
+    sheet.state("\nNO PILE LEFT TO RECOUNT. Report any gap that remains.\n")
+  } else {
+    add_checks(edit sheet, office, entered, "PILES TO RECOUNT FIRST", piles)
   }
 }
 

@@ -159,3 +159,9 @@ test "a long run of recounts wraps as a note does" {
 
     """)
 }
+
+test "no pile is left if only records disagree, even with no recounts" {
+  office = "{small_rules}\ntotal signed: Signatures\nequation Roll: signed = given"
+  expect sheet_for(office, "style: A\ngiven: 5\nvoted: 5\nsigned: 6")
+    .contains("A.\n\nNO PILE LEFT TO RECOUNT. Report any gap that remains.\n\nRECORDS TO CHECK\n")
+}
