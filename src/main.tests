@@ -224,9 +224,9 @@ test "a mistake that does the same to both styles is shown once" with scenarios 
 
     PILES TO RECOUNT FIRST
       1. Ballot box, style A
-         It's in 1 equation with a gap.
+         Unconfirmed: An error here alone could explain the gaps
       2. Ballot box, style B
-         It's in 1 equation with a gap.
+         Unconfirmed: An error here alone could explain the gaps
 
     RECORDS TO CHECK
       1. Scanner total, style A
@@ -302,11 +302,11 @@ test "such a mistake is shown once inside a longer explanation too" with scenari
 
     PILES TO RECOUNT FIRST
       1. Ballot box, style A
-         It's in 1 equation with a gap.
+         Unconfirmed: An error here alone could explain the gaps
       2. Ballot box, style B
-         It's in 1 equation with a gap.
+         Unconfirmed: An error here alone could explain the gaps
       3. Ballot box, style C
-         It's in 1 equation with a gap.
+         Unconfirmed: An error here alone could explain the gaps
 
     RECORDS TO CHECK
       1. Scanner total, style A
@@ -370,7 +370,7 @@ test "a figure can be named in Hindi" with scenarios {
 
     PILES TO RECOUNT FIRST
       1. Ballot box, style A
-         It's in 1 equation with a gap.
+         Unconfirmed: An error here alone could explain the gaps
 
     RECORDS TO CHECK
       1. Scanner total, style A
@@ -614,6 +614,133 @@ test "a missed pack is still suspected, but its agreed pile isn't listed" with s
          It's in 1 equation with a gap.
       2. Ballot box, style A
          It's in 1 equation with a gap.
+
+    """
+  expect_run(office, entered, CommandResult { exit_code: 1, stdout })
+}
+
+test "an agreed pile rules out a trade with another style" with scenarios {
+  office = """
+    total scanned: Scanner total
+    pile voted: Ballot box
+    equation Scanner: scanned = voted
+    mistake: A ballot was sorted into another style's pile
+      too low: voted
+      too high in other style: voted
+    mistake: The ballot box was overcounted
+      too high: voted
+      ballots: 1, 2
+    mistake: The ballot box was undercounted
+      too low: voted
+    """
+  entered = """
+    style: A
+    scanned: 10
+    voted: 9
+    style: B
+    scanned: 20
+    voted: 21
+    recount voted in B: 21
+    """
+  stdout = """
+    RECONCILIATION SHEET
+
+    STYLE A: NOT BALANCED
+      scanned  10  record      Scanner total
+      voted     9  hand count  Ballot box
+
+      Scanner: OFF BY 1
+           10 = scanned 10
+            9 = voted 9
+
+      Possible explanations, likeliest first:
+      1. UNCONFIRMED. This would leave no gap in style A:
+         - The ballot box was undercounted (1 ballot)
+           If so, 'voted' in style A is 1 too low.
+
+    STYLE B: NOT BALANCED
+      scanned  20  record      Scanner total
+      voted    21  hand count  Ballot box (recounted)
+
+      Scanner: OFF BY 1
+           20 = scanned 20
+           21 = voted 21
+
+      No combination of up to three known mistakes fits these gaps and the recounts.
+
+    RECOUNTS
+      - Ballot box, style B: 21, then 21 (agreed)
+
+    RESULT: NOT BALANCED. Gaps remain in styles A, B.
+
+    PILES TO RECOUNT FIRST
+      1. Ballot box, style A
+         Unconfirmed: The ballot box was undercounted
+
+    RECORDS TO CHECK
+      1. Scanner total, style B
+         Unconfirmed: An error here alone could explain the gaps
+
+    """
+  expect_run(office, entered, CommandResult { exit_code: 1, stdout })
+}
+
+test "a mistyped pile comes first, since it alone could explain the gaps" with scenarios {
+  office = """
+    total received: Ballots received
+    total scanned: Scanner total
+    pile voted: Ballot box
+    pile spoiled: Spoiled ballots
+    pile unused: Unused ballots
+    incident spoil: Ballot spoiled
+    equation Supply: received - unused = voted + spoiled
+    equation Scanner: scanned = voted
+    equation Spoils: spoiled = spoil
+    """
+  entered = """
+    style: A
+    received: 200
+    scanned: 70
+    voted: 70
+    spoiled: 0
+    unused: 103
+    """
+  stdout = """
+    RECONCILIATION SHEET
+
+    STYLE A: NOT BALANCED
+      received  200  record      Ballots received
+      scanned    70  record      Scanner total
+      voted      70  hand count  Ballot box
+      spoiled     0  hand count  Spoiled ballots
+      unused    103  hand count  Unused ballots
+      spoil       0  notes       Ballot spoiled
+
+      Supply: OFF BY 27
+           97 = received 200 - unused 103
+           70 = voted 70 + spoiled 0
+      Scanner: holds
+           70 = scanned 70
+           70 = voted 70
+      Spoils: holds
+            0 = spoiled 0
+            0 = spoil 0
+
+      No combination of up to three known mistakes closes these gaps.
+
+    RESULT: NOT BALANCED. Gaps remain in style A.
+
+    PILES TO RECOUNT FIRST
+      1. Unused ballots, style A
+         Unconfirmed: An error here alone could explain the gaps
+      2. Spoiled ballots, style A
+         It's in 1 equation with a gap.
+      3. Ballot box, style A
+         It's in 1 equation with a gap.
+
+    RECORDS TO CHECK
+      1. Ballots received, style A
+         Unconfirmed: An error here alone could explain the gaps
 
     """
   expect_run(office, entered, CommandResult { exit_code: 1, stdout })

@@ -80,7 +80,7 @@ fn effect_of(office: Rules, errors: [Term], ballots: Count) -> Gaps {
 }
 
 // How an equation's gap changes when a figure is wrong by one ballot.
-fn direction(equation: Equation, error: Term) -> Int {
+pub fn direction(equation: Equation, error: Term) -> Int {
   weight(equation.left, error) - weight(equation.right, error)
 }
 

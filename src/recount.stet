@@ -3,10 +3,12 @@ import ./balance
 import ./counts { Counts, Style, StyleId }
 import ./explanation { Guess }
 import ./findings { Finding }
-import ./rules { FigureId, Kind, Rules }
+import ./moves
+import ./rules { FigureId, Kind, Rules, Term }
 
 pub type Reason =
   | suspected(mistake: Size, position: Int)  // with its explanation's position in the list
+  | enough_alone(open_equations: Int)        // an error in just this figure would explain the gaps
   | in_open_equations(count: Int)
 
 pub data Check { style: StyleId, figure: FigureId, reason: Reason }
@@ -38,7 +40,8 @@ fn priority(entered: Counts, check: Check) -> (Int, Int, Int) {
   size = entered.styles[check.style].values[check.figure]
   match check.reason {
     :suspected(_, position) => (0, position, size)
-    :in_open_equations(count) => (1, -count, size)
+    :enough_alone(count) => (1, -count, size)
+    :in_open_equations(count) => (2, -count, size)
   }
 }
 
@@ -67,9 +70,23 @@ fn in_open_equations(office: Rules, entered: Counts, style: StyleId, kind: Kind)
   for figure in 0..office.figures.size {
     count = open.count(equation => equation.has_figure(figure))
     if count > 0 and is_worth_checking(office, entered.styles[style], figure, kind) {
-      checks.push(Check { style, figure, reason: :in_open_equations(count) })
+      is_enough = is_enough_alone(office, entered.styles[style], figure)
+      reason: Reason = if is_enough { :enough_alone(count) } else { :in_open_equations(count) }
+      checks.push(Check { style, figure, reason })
     }
   }
 
   checks
+}
+
+// Whether some other count of this figure would make every equation hold, in a style with gaps.
+// Only one count can close the first gap, so that's the one to try.
+fn is_enough_alone(office: Rules, style: Style, figure: FigureId) -> Bool {
+  too_high = Term { sign: :plus, figure }
+  first = office.equations.first_where(equation => balance.gap(equation, style) != 0)
+    else panic("the style has a gap")
+  excess = balance.gap(first, style) * moves.direction(first, too_high)
+  excess <= style.values[figure] and office.equations.all(equation => {
+    balance.gap(equation, style) == excess * moves.direction(equation, too_high)
+  })
 }

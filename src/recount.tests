@@ -46,6 +46,19 @@ test "an unexplained style comes last, beginning with the pile in the most open 
   expect planned(:total, parts) == "B received, A scanned, A received"
 }
 
+test "of all styles' other piles, those that alone could explain the gaps come first" {
+  parts = [style_text("A", unused: 3), style_text("B", voted: 600)]
+  expect planned(:pile, parts).starts_with("B voted, A unused, A spoiled, B spoiled, ")
+}
+
+test "a pile that would have to hold less than nothing isn't one of those" {
+  // Both have 70 more ballots than were received.
+  emptied = style_text("A", checkins: 200, scanned: 190, voted: 190, unused: 70)
+  overdrawn = style_text("A", checkins: 201, scanned: 191, voted: 191, unused: 69)
+  expect planned(:pile, [emptied]) == "A unused, A spoiled, A provisional, A emergency, A voted"
+  expect planned(:pile, [overdrawn]) == "A spoiled, A provisional, A emergency, A unused, A voted"
+}
+
 fn suspects_figure(office: Rules, guess: Guess, style: StyleId, figure: FigureId) -> Bool {
   mistake = office.mistakes[guess.mistake]
   (is_first, is_second) = (guess.style == style, guess.other_style == some(style))
@@ -63,6 +76,16 @@ fn first_suspected(office: Rules, open: [Finding], style: StyleId, figure: Figur
       })
     })
     .min()
+}
+
+// No made-up equation needs a count as large as 20.
+fn some_count_balances(office: Rules, take style: Style, figure: FigureId) -> Bool {
+  for count in 0..20 {
+    style.values[figure] = count
+    if balance.is_balanced(office, style) { return true }
+  }
+
+  false
 }
 
 // Goes through the figures one by one, and gives those to check the place that NOTES.md says.
@@ -88,7 +111,8 @@ fn model_plan(
       if first_suspected(office, open, id, figure) is some(position) {
         places[(id, figure)] = (0, position, style.values[figure])
       } else if failing > 0 and not has_suspect and (kind is :pile or not is_explained) {
-        places[(id, figure)] = (1, -failing, style.values[figure])
+        group = if some_count_balances(office, style, figure) { 1 } else { 2 }
+        places[(id, figure)] = (group, -failing, style.values[figure])
       }
     }
   }
@@ -113,6 +137,7 @@ fn compare_plans(office: Rules, entered: Counts) {
     expect listed.sorted() == expected.keys().sorted()
     expect listed.map(figure => expected[figure]).is_sorted()
     for check in checks {
+      expect (check.reason is :enough_alone(_)) == (expected[(check.style, check.figure)].0 == 1)
       if check.reason is :suspected(mistake, position) {
         expect open.any(finding => {
           finding.explanations.get(position) is some(found) and found.guesses.any(guess => {

@@ -267,6 +267,10 @@ fn add_checks(edit sheet: Page, office: Rules, entered: Counts, title: Str, chec
         sheet.state("Unconfirmed: ")
         sheet.finish_line(office.mistakes[mistake].label)
       }
+      :enough_alone(_) => {
+        sheet.state("Unconfirmed: ")
+        sheet.finish_line("An error here alone could explain the gaps")
+      }
       :in_open_equations(count) => {
         sheet.finish_line("It's in {count.with_noun("equation", "equations")} with a gap.")
       }
