@@ -1,6 +1,7 @@
 // Makes known mistakes on a day that balances, and looks at what the poll workers get.
 import random { Rng }
 import ./counts { Count, Style }
+import ./counts_file
 import ./helpers { example_counts, example_office, example_rules, style_text }
 import ./made_up
 import ./recount
@@ -209,4 +210,36 @@ test "a few slips among thousands of styles are explained in good time" (seed: I
     failing = office.equations.filter(one => balance.gap(one, day.styles[finding.style]) != 0)
     expect not finding.explanations.is_empty() or failing.any(one => one.label == "Voters")
   }
+}
+
+// Here too, the time limit is the check. Each shortage could have passed through any two styles
+// that balance, if only the last step weren't ruled out.
+test "a trade that a recount rules out isn't tried through every pair of other styles" {
+  set_time_limit(30s)
+  office = rules_file.parse("""
+    total scanned: Scanner total
+    pile voted: Ballot box
+    equation Scanner: scanned = voted
+    mistake: Misfiled
+      too low: voted
+      too high in other style: voted
+    """)
+  boxes = [11] + List.filled(10, 9) + List.filled(3_000, 10)
+  styles = List.filled_by(boxes.size, id => "style: {id}\nscanned: 10\nvoted: {boxes[id]}\n")
+  day = counts_file.parse(office, styles.join("") + "recount voted in 0: 11")
+  expect collect(office, day, 5).map(finding => finding.explanations.size) == List.filled(11, 0)
+}
+
+test "slips among thousands of styles are explained in good time after recounts too" (seed: Int) {
+  set_time_limit(30s)
+  var rng = random.new(seed)
+  office = vote_center_rules(edit rng)
+  var day = vote_center_counts(edit rng, 3_000)
+  for edit style in day.styles {
+    for id, figure in office.figures {
+      if figure.kind is :pile and rng.chance(0.5) { style.earlier[id] = [style.values[id]] }
+    }
+  }
+
+  _ = collect(office, day, 5)
 }

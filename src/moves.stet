@@ -1,5 +1,5 @@
 // Works out what each known mistake would do to a style's gaps, for the search to try.
-import ./counts { Count, Style }
+import ./counts { Count, Counts, Style, StyleId }
 import ./rules { Equation, Rules, Term }
 
 // A number for each of the rules' equations: its left side less its right.
@@ -20,6 +20,27 @@ pub data Move {
   effect: Gaps,
   partner_effect: Gaps? = none,
   is_other_style: Bool = false,
+}
+
+// The part that a style plays in a mistake.
+pub data Role { mistake: Size, is_other_style: Bool }
+
+pub fn Move.role(self) -> Role { Role { mistake: @mistake, is_other_style: @is_other_style } }
+
+pub fn Move.partner_role(self) -> Role { Role { ..@role(), is_other_style: not @is_other_style } }
+
+// The roles that recounts have ruled out for every one of these styles.
+pub fn ruled_out_roles(office: Rules, entered: Counts, styles: [StyleId]) -> List<Role> {
+  var roles = List<Role>()
+  for mistake in 0..office.mistakes.size {
+    for is_other_style in [false, true] {
+      if styles.all(id => office.is_ruled_out(mistake, entered.styles[id], is_other_style)) {
+        roles.push(Role { mistake, is_other_style })
+      }
+    }
+  }
+
+  roles
 }
 
 // How many mistakes without a note this move adds, at the least.

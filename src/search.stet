@@ -8,8 +8,8 @@ import ./balance
 import ./counts { Counts, StyleId }
 import ./evidence { Evidence }
 import ./explanation { Explanation, Guess, SortKey, max_mistakes }
-import ./lookahead { Lookahead }
-import ./moves { Gaps, Move, Moves, is_zero, subtract }
+import ./lookahead { Lookahead, Standing }
+import ./moves { Gaps, Move, Moves, is_zero, ruled_out_roles, subtract }
 import ./rules { FigureId, Rules }
 
 pub type Search {
@@ -43,7 +43,9 @@ pub fn Search.new(office: Rules, entered: Counts) -> Search {
   for note in entered.notes { noted[note.incident] += note.ballots }
 
   moves = entered.styles.map(style => Moves.new(office, style, noted))
-  ahead = Lookahead.new(moves, gaps, office.equations.size)
+  partners =
+    styles_by_gaps.map((its_gaps, styles) => (its_gaps, ruled_out_roles(office, entered, styles)))
+  ahead = Lookahead.new(moves, Map.of_pairs(partners))
   notes = Evidence.new(office, entered)
   Search { office, entered, gaps, moves, styles_by_gaps, notes, ahead }
 }
@@ -199,10 +201,10 @@ fn Search.new_partners(
   var partners = List<StyleId>()
   if @needs_partners_note(attempt, style, move) {
     partners = @notes.styles_with_notes(move.mistake)
-      .filter(partner => @might_finish(attempt, subtract(@gaps[partner], effect)))
+      .filter(partner => @might_finish(attempt, move, @gaps[partner], effect))
   } else {
     for gaps, styles in @styles_by_gaps {
-      if @might_finish(attempt, subtract(gaps, effect)) { partners += styles }
+      if @might_finish(attempt, move, gaps, effect) { partners += styles }
     }
   }
 
@@ -215,9 +217,18 @@ fn Search.needs_partners_note(self, attempt: Attempt, style: StyleId, move: Move
   @notes.fits_notes(guesses).count(fits => not fits) > attempt.max_unnoted
 }
 
-fn Search.might_finish(self, attempt: Attempt, partners_gaps: Gaps) -> Bool {
-  styles = attempt.remaining.values() + [partners_gaps]
-  @ahead.might_close(styles, attempt.mistakes_left, attempt.unnoted_left)
+fn Search.might_finish(
+  self,
+  attempt: Attempt,
+  move: Move,
+  partners_gaps: Gaps,
+  effect: Gaps,
+) -> Bool {
+  partner = @ahead.standing(partners_gaps, subtract(partners_gaps, effect))
+  if partner.ruled_out.has(move.partner_role()) { return false }
+
+  styles = attempt.remaining.map((style, gaps) => @ahead.standing(@gaps[style], gaps))
+  @ahead.might_close(styles + [partner], attempt.mistakes_left, attempt.unnoted_left)
 }
 
 fn Search.remaining_gaps(self, attempt: Attempt, style: StyleId) -> read Gaps {
