@@ -59,6 +59,10 @@ fn parse_lines(office: Rules, all_lines: [Line]) -> Counts {
       id < drafts.size and key == lines.name_key(drafts[id].heading.value)
     }
 
+    invariant every id, draft in drafts {
+      style_ids.get(lines.name_key(draft.heading.value)) is some(named) and named == id
+    }
+
     invariant office.styles.is_empty() or every draft in drafts {
       any name in office.styles { lines.name_key(draft.heading.value) == lines.name_key(name) }
     }
@@ -90,9 +94,37 @@ fn parse_lines(office: Rules, all_lines: [Line]) -> Counts {
   }
 
   // Notes and recounts come last, since they may name a style that's further down.
-  for line in all_lines {
-    invariant entries.is_as_entered(office, all_lines, found)
-    invariant entries.has_listed_styles(office, found)
+  add_notes_and_recounts(office, style_ids, edit found, all_lines)
+
+  if found.styles.is_empty() {
+    fail Problem { line: none, message: "there are no ballot styles" }
+  }
+
+  found
+}
+
+// Each style is found by its own name, and by no other.
+spec fn is_index_of(style_ids: Map<Text, StyleId>, styles: [Style]) -> Bool {
+  (every key, id in style_ids { id < styles.size and key == lines.name_key(styles[id].name) })
+    and every id, style in styles {
+      style_ids.get(lines.name_key(style.name)) is some(named) and named == id
+    }
+}
+
+fn add_notes_and_recounts(
+  office: Rules,
+  style_ids: Map<Text, StyleId>,
+  edit found: Counts,
+  all_lines: [Line],
+) {
+  proved require is_index_of(style_ids, found.styles)
+  proved require entries.is_read_up_to(office, all_lines, [], found)
+  claim if succeeds { entries.is_as_entered(office, all_lines, found) }
+
+  for at, line in all_lines {
+    invariant entries.is_read_up_to(office, all_lines, all_lines[..at], found)
+    invariant entries.has_every_recount(office, all_lines[..at], found)
+    invariant is_index_of(style_ids, found.styles)
 
     if is_recount(line) {
       add_recount(office, style_ids, edit found.styles, line)
@@ -100,12 +132,6 @@ fn parse_lines(office: Rules, all_lines: [Line]) -> Counts {
       add_note(edit found, line, parse_note(office, style_ids, line))
     }
   }
-
-  if found.styles.is_empty() {
-    fail Problem { line: none, message: "there are no ballot styles" }
-  }
-
-  found
 }
 
 // The draft has just the numbers that these lines give for its style.
@@ -160,6 +186,7 @@ fn count_on(line: Line) -> Count {
 fn finish_style(office: Rules, draft: Draft) -> Style {
   claim if succeeds {
     result.name == draft.heading.value
+      and result.earlier.is_empty()
       and result.values.size == office.figures.size
       and every id, value in result.values {
         draft.entered.get(id) is some(slot)
@@ -228,6 +255,27 @@ fn add_note(edit found: Counts, line: Line, take note: Note) {
 }
 
 fn add_recount(office: Rules, style_ids: Map<Text, StyleId>, edit styles: [Style], line: Line) {
+  proved require is_recount(line) and is_index_of(style_ids, styles)
+  claim if succeeds { entries.names_a_count(office, line, styles) }
+
+  // The figure that the line names gains its count, and nothing else changes.
+  claim if succeeds {
+    every id, style in styles {
+      before = (old styles)[id]
+      style.name == before.name
+        and style.values.size == before.values.size
+        and every figure, value in style.values {
+          if entries.is_recount_of(office, line, style.name, figure) {
+            entries.held(style, figure)
+              == entries.held(before, figure) + [line.value.parse_digits(10)]
+          } else {
+            entries.held(style, figure) == entries.held(before, figure)
+              and value == before.values[figure]
+          }
+        }
+    }
+  }
+
   (name, style_name) = recount_names(line)
     else fail line.problem("write a recount as 'recount FIGURE in STYLE: COUNT'")
   figure = find_figure(office, line, name)
@@ -235,8 +283,19 @@ fn add_recount(office: Rules, style_ids: Map<Text, StyleId>, edit styles: [Style
     fail line.problem("'{name}' is an incident, and only a pile or a total can be recounted")
   }
 
-  edit style = styles[find_style(style_ids, line, style_name)]
-  count = count_on(line)
+  style = find_style(style_ids, line, style_name)
+  add_count(edit styles[style], figure, count_on(line))
+}
+
+fn add_count(edit style: Style, figure: FigureId, count: Count) {
+  claim entries.held(style, figure) == entries.held(old style, figure) + [some(Int(count))]
+  claim style.name == old style.name and style.values.size == old style.values.size
+  claim every other, value in style.values {
+    other == figure
+      or (value == (old style.values)[other]
+        and entries.held(style, other) == entries.held(old style, other))
+  }
+
   style.earlier.get_or_insert(figure, []).push(style.values[figure])
   style.values[figure] = count
 }
