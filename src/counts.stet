@@ -1,4 +1,5 @@
 // What the poll workers enter: each ballot style's figures, and the day's notes.
+import ./entries
 import ./rules { FigureId, Rules }
 
 // Far more than any election has, and small enough that sums of counts can't overflow.
@@ -18,8 +19,19 @@ pub fn Style.counts_of(self, figure: FigureId) -> List<Count> {
   (@earlier.get(figure) else []) + [@values[figure]]
 }
 
-// A total is never agreed, since a wrong tape reads the same twice.
+// The figure is a pile whose last two counts are equal. A total is never agreed, since a wrong tape
+// reads the same twice.
+pub spec fn is_agreed_pile(office: Rules, style: Style, figure: FigureId) -> Bool {
+  held = entries.held(style, figure)
+  office.figures.get(figure) is some(declared)
+    and declared.kind is :pile
+    and held.size >= 2
+    and held[held.size - 2] == held[held.size - 1]
+}
+
 pub fn Style.is_agreed(self, office: Rules, figure: FigureId) -> Bool {
+  claim result == is_agreed_pile(office, self, figure)
+
   @earlier.get(figure) is some(before)
     and before.last() == some(@values[figure])
     and office.figures[figure].kind is :pile

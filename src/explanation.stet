@@ -1,5 +1,5 @@
 // Says what counts as an explanation. The search proposes, and `is_exact` decides.
-import ./counts { Count, Counts, StyleId }
+import ./counts { Count, Counts, StyleId, is_agreed_pile }
 import ./rules { FigureId, Rules, Term }
 
 pub const max_mistakes = 3
@@ -98,10 +98,25 @@ spec fn is_right_way_round(office: Rules, guess: Guess) -> Bool {
     or (any term in mistake.other_errors { not mistake.errors.has(term) })
 }
 
+spec fn blames_agreed_pile(office: Rules, entered: Counts, errors: [Term], style: StyleId) -> Bool {
+  entered.styles.get(style) is some(found)
+    and any term in errors { is_agreed_pile(office, found, term.figure) }
+}
+
+// The mistake leaves no agreed pile wrong in either of its styles, unless it survives a recount.
+spec fn fits_recounts(office: Rules, entered: Counts, guess: Guess) -> Bool {
+  mistake = office.mistakes.get(guess.mistake) else return false
+  if mistake.survives_recount { return true }
+  if blames_agreed_pile(office, entered, mistake.errors, guess.style) { return false }
+  other = guess.other_style else return true
+  not blames_agreed_pile(office, entered, mistake.other_errors, other)
+}
+
 pub spec fn explains(office: Rules, entered: Counts, guesses: [Guess]) -> Bool {
   1 <= guesses.size <= 3 and every guess in guesses {
     is_listed(office, entered, guess)
       and is_right_way_round(office, guess)
+      and fits_recounts(office, entered, guess)
       and closes(office, entered, guesses, guess.style)
       and is_possible(office, entered, guesses, guess.style)
       and (if guess.other_style is some(other) {
@@ -137,6 +152,8 @@ fn is_known(office: Rules, entered: Counts, guess: Guess) -> Bool {
 }
 
 fn is_ruled_out(office: Rules, entered: Counts, guess: Guess) -> Bool {
+  claim result == not fits_recounts(office, entered, guess)
+
   office.is_ruled_out(guess.mistake, entered.styles[guess.style], is_other_style: false)
     or (guess.other_style is some(other)
       and office.is_ruled_out(guess.mistake, entered.styles[other], is_other_style: true))
