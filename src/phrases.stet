@@ -45,13 +45,19 @@ pub spec fn of_finding(finding: Finding?) -> [List<u8>] {
   range_list(0, count).map(at => "  ".bytes + signed_decimal(at + 1) + ". UNCONFIRMED. ".bytes)
 }
 
-// A label for each pile or record that's listed because of an explanation.
+// A label for each pile or record that's listed because of an explanation, or because it alone
+// could be one.
 pub spec fn of_checks(checks: [Check]) -> [List<u8>] {
-  checks.flat_map(check => if check.reason is :suspected(_, _) {
+  checks.flat_map(check => if check.reason is :suspected(_, _) | :enough_alone(_) {
     ["Unconfirmed: ".bytes]
   } else {
     []
   })
+}
+
+pub spec fn of_piles(open: [Finding], piles: [Check]) -> [List<u8>] {
+  if open.is_empty() or not piles.is_empty() { return of_checks(piles) }
+  ["\nNO PILE LEFT TO RECOUNT. Report any gap that remains.\n".bytes]
 }
 
 pub spec fn heading(office: Rules, style: Style) -> [u8] {

@@ -1,6 +1,6 @@
 // Decides which piles to recount first, and which records to read again.
 import ./balance
-import ./counts { Counts, Style, StyleId }
+import ./counts { Counts, Style, StyleId, is_agreed_pile }
 import ./explanation { Guess }
 import ./findings { Finding }
 import ./moves
@@ -13,12 +13,51 @@ pub type Reason =
 
 pub data Check { style: StyleId, figure: FigureId, reason: Reason }
 
+// Every pile in one of the style's failing equations is agreed.
+pub spec fn has_no_pile_left(office: Rules, entered: Counts, id: StyleId) -> Bool {
+  style = entered.styles.get(id) else return true
+  every figure, declared in office.figures {
+    declared.kind is not :pile
+      or is_agreed_pile(office, style, figure)
+      or every equation in office.equations {
+        balance.holds(equation, style)
+          or ((every term in equation.left { term.figure != figure })
+            and (every term in equation.right { term.figure != figure }))
+      }
+  }
+}
+
+spec fn has_no_agreed_pile(office: Rules, entered: Counts, checks: [Check]) -> Bool {
+  every check in checks {
+    entered.styles.get(check.style) is some(style)
+      and not is_agreed_pile(office, style, check.figure)
+  }
+}
+
+spec fn names(checks: [Check], style: StyleId) -> Bool {
+  any check in checks { check.style == style }
+}
+
 // Lists the figures of one kind that are worth checking, each of them once, most useful first.
 pub fn plan(office: Rules, entered: Counts, open: [Finding], kind: Kind) -> List<Check> {
+  // Nobody is sent back to an agreed pile, or left with nothing to count while a pile is in doubt.
+  claim has_no_agreed_pile(office, entered, result)
+  claim if kind is :pile {
+    every finding in open {
+      has_no_pile_left(office, entered, finding.style) or names(result, finding.style)
+    }
+  }
+
   var checks = suspects(office, open)
     .filter(check => is_worth_checking(office, entered.styles[check.style], check.figure, kind))
   with_suspects = Set.of(checks.map(check => check.style))
-  for finding in open {
+  for at, finding in open {
+    invariant has_no_agreed_pile(office, entered, checks)
+    invariant every style in with_suspects { names(checks, style) }
+    invariant kind is not :pile or every done in open[..at] {
+      has_no_pile_left(office, entered, done.style) or names(checks, done.style)
+    }
+
     // Piles are recounted until they agree, but records are only questioned for want of any idea.
     if with_suspects.has(finding.style) { continue }
     if kind is :pile or finding.explanations.is_empty() {
@@ -27,8 +66,23 @@ pub fn plan(office: Rules, entered: Counts, open: [Finding], kind: Kind) -> List
   }
 
   checks.sort_by(check => priority(entered, check))
-  var listed = Set<(StyleId, FigureId)>()
-  checks.filter(check => listed.add((check.style, check.figure)))
+  without_repeats(checks)
+}
+
+fn without_repeats(checks: [Check]) -> List<Check> {
+  claim every check in result { checks.has(check) }
+  claim every check in checks { names(result, check.style) }
+
+  var listed = Set<(StyleId, FigureId)>(), kept = List<Check>()
+  for at, check in checks {
+    invariant every one in kept { checks.has(one) }
+    invariant every pair in listed { names(kept, pair.0) }
+    invariant every done in checks[..at] { names(kept, done.style) }
+
+    if listed.add((check.style, check.figure)) { kept.push(check) }
+  }
+
+  kept
 }
 
 fn is_worth_checking(office: Rules, style: Style, figure: FigureId, kind: Kind) -> Bool {
@@ -65,6 +119,10 @@ fn checks_for(office: Rules, guess: Guess, position: Int) -> List<Check> {
 }
 
 fn in_open_equations(office: Rules, entered: Counts, style: StyleId, kind: Kind) -> List<Check> {
+  claim has_no_agreed_pile(office, entered, result)
+  claim every check in result { check.style == style }
+  claim if kind is :pile and result.is_empty() { has_no_pile_left(office, entered, style) }
+
   open = office.equations.filter(equation => balance.gap(equation, entered.styles[style]) != 0)
   var checks = List<Check>()
   for figure in 0..office.figures.size {

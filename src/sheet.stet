@@ -16,9 +16,14 @@ pub fn render(office: Rules, entered: Counts, open: [Finding]) -> Text {
     result.bytes,
     phrases.of_sections(office, entered, open)
       + [phrases.verdict(office, entered)]
-      + phrases.of_checks(recount.plan(office, entered, open, :pile))
+      + phrases.of_piles(open, recount.plan(office, entered, open, :pile))
       + phrases.of_checks(recount.plan(office, entered, open, :total)),
   )
+
+  // Nobody is told to stop while a pile in a failing equation isn't agreed.
+  claim before add_no_pile_left(_) {
+    every finding in open { recount.has_no_pile_left(office, entered, finding.style) }
+  }
 
   var sheet = Page.new()
   sheet.paragraph(0, "RECONCILIATION SHEET")
@@ -245,10 +250,14 @@ fn add_recounts(edit sheet: Page, office: Rules, entered: Counts) {
 fn add_piles(edit sheet: Page, office: Rules, entered: Counts, open: [Finding]) {
   piles = recount.plan(office, entered, open, :pile)
   if piles.is_empty() and not open.is_empty() {
-    sheet.state("\nNO PILE LEFT TO RECOUNT. Report any gap that remains.\n")
+    add_no_pile_left(edit sheet)
   } else {
     add_checks(edit sheet, office, entered, "PILES TO RECOUNT FIRST", piles)
   }
+}
+
+fn add_no_pile_left(edit sheet: Page) {
+  sheet.state("\nNO PILE LEFT TO RECOUNT. Report any gap that remains.\n")
 }
 
 fn add_checks(edit sheet: Page, office: Rules, entered: Counts, title: Str, checks: [Check]) {
