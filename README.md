@@ -23,7 +23,11 @@ PILES TO RECOUNT FIRST
   1. Ballot box, style 103
      Unconfirmed: Voted ballots were sorted into another style's pile
 ```
-Recount, enter what you counted, and run it again. Each style shows its first five explanations, and `--all` shows the rest. Even then, a longer explanation is left out unless the notes fit it better than every shorter one, so what really happened may not be listed.
+Recount, add a line such as `recount voted in 103: 37` to the counts, and run it again. A pile whose last two counts are equal is *agreed*, and isn't listed again. If gaps remain and no pile is left to list, the sheet says `NO PILE LEFT TO RECOUNT. Report any gap that remains.`
+
+If no pile of a style is left under suspicion, the others in its failing equations are listed, beginning with any where an error alone could explain the gaps.
+
+Each style shows its first five explanations, and `--all` shows the rest. Even then, a longer explanation is left out unless the notes fit it better than every shorter one, so what really happened may not be listed.
 
 It exits with 0 if the sheet balances, 1 if it doesn't, 2 if a file or an option is wrong, and 3 if the sheet couldn't be printed in full.
 
@@ -59,9 +63,10 @@ A `mistake` needs `too high` or `too low`, and its other lines are optional. Lis
 |-|-|
 | `too high`, `too low` | The figures that the mistake leaves wrong |
 | `too high in other style`, `too low in other style` | The same for a second style, as when a ballot is put in the wrong pile. A mistake that does the same to both styles is offered only one way round |
-| `ballots` | How many ballots it can involve, or 1 if it's left out. In a mistake within one style, `all voted` means as many as were entered for `voted` |
+| `ballots` | How many ballots it can involve, or 1 if it's left out. In a mistake within one style, `all voted` means as many as the last count of `voted` |
 | `fits note` | The incident that makes it likelier |
 | `recount` | Piles that would show it, besides those that it leaves wrong |
+| `survives recount` | `yes` if a recount could make the mistake again, as with a missed pack. With `no`, which is the default, it's ruled out wherever it would leave an agreed pile wrong |
 
 In a `ballots` line, a comma with a digit directly before it and exactly three digits directly after it is refused, since `1,250` or `50,100` could be one number or two. Write `1250` or `1, 250`. `1,2,10` is a list.
 
@@ -72,7 +77,10 @@ place: Riverside School
 style: 101
 checkins: 312
 scanned: 312
-voted: 311
+voted: 310
+
+recount voted in 101: 311
+recount voted in 101: 311
 
 note: 1 walkout in 101: left at 2:15 pm
 note: 1 jam
@@ -80,25 +88,33 @@ remark: The power was off from 4:05 to 4:20 pm.
 ```
 Each `style` needs every pile and total, in digits alone. A `note` has a number of ballots and an incident, then `in STYLE` if the style is known, and then any details after a colon. It has to name its style if the incident is in an equation. `place` and `remark` are optional, and are only printed.
 
+A `recount` is a new count of a pile, or a new reading of a total. Leave the first count as it is. Recounts can stand anywhere, and follow the first count in the file's order. The last count is the one that's used everywhere. Its row ends with `(recounted)`, and the sheet gives the whole trail:
+```text
+RECOUNTS
+  - Ballot box, style 101: 310, then 311, then 311 (agreed)
+```
+A total is never agreed, since a wrong tape reads the same twice.
+
 ## What's proved, and what isn't
 **Proved:**
-- **The counts are the ones that were entered.** Each style has a value for every figure. A pile or a total is the number on its one line under that style's heading, so a file in which one is missing, repeated or not a number gets no sheet. An incident is the sum of the style's notes, as they were read. The proof starts from the file's `key: value` lines, and takes on trust how the file is split into them and which name a key matches.
+- **The counts are the ones that were entered.** Each style has a value for every figure. A pile's or a total's first count is the number on its one line under that style's heading, so a file in which one is missing, repeated or not a number gets no sheet. Every recount is kept after it, in the file's order, and the figure's value is the last of them. An incident is the sum of the style's notes, as they were read. The proof starts from the file's `key: value` lines, and takes on trust how the file is split into them, which lines are recounts, and which figure and style a key names.
 - **No listed style is forgotten.** If the rules file has any `style` lines, there's a sheet only if the counts have every one of those styles and no other. This too takes the splitting of lines and the matching of names on trust.
 - **Every pile and total on a sheet is in at least one equation.**
-- **The sheet carries those counts and true verdicts.** For each style, in order, its text has a heading that says BALANCED or NOT BALANCED by whether all its equations hold, the name and count of each pile, total and incident that's in an equation, and each equation's "holds" or "OFF BY" line with the right gap. The result after them says BALANCED if every equation holds in every style, and NOT BALANCED otherwise. Neither another style's surplus nor an explanation has any say in these.
-- **It has the labels:** a numbered UNCONFIRMED for each explanation, and an "Unconfirmed:" for each pile or record that's listed because of one.
+- **The sheet carries the last counts and true verdicts.** For each style, in order, its text has a heading that says BALANCED or NOT BALANCED by whether all its equations hold, the name and count of each pile, total and incident that's in an equation, and each equation's "holds" or "OFF BY" line with the right gap. The result after them says BALANCED if every equation holds in every style, and NOT BALANCED otherwise. Neither another style's surplus nor an explanation has any say in these.
+- **It has the labels:** a numbered UNCONFIRMED for each explanation, and an "Unconfirmed:" for each pile or record that's listed because of one, or because an error there alone could explain the gaps.
+- **No agreed pile is on the list to recount.** A style with gaps has some pile on that list, unless every pile in its failing equations is agreed. The sheet is given its NO PILE LEFT line if gaps remain and the list is empty, and only if every pile in a failing equation is agreed.
 - **That sheet is all that's printed, and the exit code follows it:** 0 if every equation holds in every style, and 1 otherwise. If a file is refused or the output is lost, it's 2 or 3.
-- **The check on explanations is exact.** It accepts just those that are one to three known mistakes of at least one ballot each, close every equation of every style that they name, and leave no figure below zero. A mistake that does the same to both styles also has to have the earlier style first, so it's never accepted both ways round.
+- **The check on explanations is exact.** It accepts just those that are one to three known mistakes of at least one ballot each, close every equation of every style that they name, leave no figure below zero, and have no mistake that an agreed pile rules out. A mistake that does the same to both styles also has to have the earlier style first, so it's never accepted both ways round.
 
 The proof about the sheet says that its text contains those phrases in that order. It doesn't say what stands between them. The proofs take the equations and mistakes as they were read from the rules file, and don't rule out a crash.
 
 **Checked on every run:** each explanation goes through that check before it reaches the sheet. If one failed, the program would stop without printing a sheet. The runtime also lets the program read only its two files, and write to none.
 
 **Only tested:**
-- Reading the rest of the rules file and each note, splitting a file into lines, matching names, which problem a refusal names, and that a valid file is accepted.
-- The rest of the sheet: that it has no second verdict, names a mistake only after its label, and has the right working, notes and words for each explanation. The tests read back the sheets of made-up rules and counts, and undo each printed explanation to see that it balances.
-- That the search misses no explanation that it should offer (NOTES.md says which), even where a mistake has only one way round, that it repeats none, and their order. It's compared with a model that tries every combination, and has to explain days with planted mistakes.
-- The piles to recount and the records to check, which are compared with a plain model.
+- Reading the rest of the rules file, each note and the names in a recount, splitting a file into lines, matching names, which problem a refusal names, and that a valid file is accepted.
+- The rest of the sheet: that it has no second verdict, shows every earlier count and which piles are agreed, names the right piles to recount, names a mistake only after its label, and has the right working, notes and words for each explanation. The tests read back the sheets of made-up rules and counts, and undo each printed explanation to see that it balances.
+- That the search misses no explanation that it should offer (NOTES.md says which), even where a mistake has only one way round or others are ruled out, that it repeats none, and their order. It's compared with a model that tries every combination, and has to explain days with planted mistakes.
+- Which other piles and records are listed, their order, and whether an error in one alone could explain the gaps. These are compared with a plain model.
 
 ## Speed
 With the example rules, 1,000 styles with 100 small slips take about a tenth of a second, and 3,000 styles with 200 take up to 2 seconds. The slow case is a style with a great many explanations, since all are found and counted even if only five are shown. If one style could have traded ballots with any three of 100 others, that takes 2 seconds. With 300 others there are over four million explanations, which take about 50 seconds and 1.6 GB.

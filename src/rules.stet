@@ -20,7 +20,7 @@ pub data Equation { label: Text, left: List<Term>, right: List<Term> }
 // How many ballots one occurrence of a mistake can involve.
 pub type Amount =
   | exactly(Count)
-  | all_of(FigureId)  // as many as were entered for that figure
+  | all_of(FigureId)  // as many as that figure's last count
 
 pub fn Amount.ballots_in(self, style: Style) -> Count {
   match self {
