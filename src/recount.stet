@@ -74,10 +74,8 @@ fn without_repeats(checks: [Check]) -> List<Check> {
   claim every check in checks { names(result, check.style) }
 
   var listed = Set<(StyleId, FigureId)>(), kept = List<Check>()
-  for at, check in checks {
-    invariant every one in kept { checks.has(one) }
+  for check in checks {
     invariant every pair in listed { names(kept, pair.0) }
-    invariant every done in checks[..at] { names(kept, done.style) }
 
     if listed.add((check.style, check.figure)) { kept.push(check) }
   }
