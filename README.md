@@ -102,7 +102,7 @@ A total is never agreed, since a wrong tape reads the same twice.
 - **Every pile and total on a sheet is in at least one equation.**
 - **The sheet carries the last counts and true verdicts.** For each style, in order, its text has a heading that says BALANCED or NOT BALANCED by whether all its equations hold, the name and count of each pile, total and incident that's in an equation, and each equation's "holds" or "OFF BY" line with the right gap. The result after them says BALANCED if every equation holds in every style, and NOT BALANCED otherwise. Neither another style's surplus nor an explanation has any say in these.
 - **It has the labels:** a numbered UNCONFIRMED for each explanation, and an "Unconfirmed:" for each pile or record that's listed because of one, or because an error there alone could explain the gaps.
-- **No agreed pile is on the list to recount.** A style with gaps has some pile on that list, unless every pile in its failing equations is agreed. The sheet is given its NO PILE LEFT line if gaps remain and the list is empty, and only if every pile in a failing equation is agreed.
+- **No agreed pile is on the list to recount.** A style with gaps has an entry on that list, unless every pile in its failing equations is agreed. The sheet is given its NO PILE LEFT line if gaps remain and the list is empty, and only if every pile in a failing equation is agreed.
 - **That sheet is all that's printed, and the exit code follows it:** 0 if every equation holds in every style, and 1 otherwise. If a file is refused or the output is lost, it's 2 or 3.
 - **The check on explanations is exact.** It accepts just those that are one to three known mistakes of at least one ballot each, close every equation of every style that they name, leave no figure below zero, and have no mistake that an agreed pile rules out. A mistake that does the same to both styles also has to have the earlier style first, so it's never accepted both ways round.
 
