@@ -1,7 +1,7 @@
 # Notes
 
 ## Open questions about the spec
-None.
+- What should `--totals` say when gaps in different styles cancel? Judged by its sums alone, as a style is, the section would say `ALL STYLES: BALANCED`, which breaks rule 2. So it says NOT BALANCED, and an equation that holds only in the sums gets a warning that the ticket doesn't have. Where gaps cancel only in part, the line is `OFF BY` the difference of the sums, with no warning. Should that have one too?
 
 ## Rules that must always hold
 1. The sheet shows every count and recount as I entered it. Nothing is changed to make it balance: the verdict rests on each figure's last count, never on whichever fits best.
@@ -14,7 +14,8 @@ None.
 8. Every pile and total on a sheet is in at least one equation.
 9. A mistake that does the same to both styles is offered one way round, never both and never neither.
 10. I'm never sent back to an agreed pile, and I'm told that none is left only when every pile in a failing equation is agreed.
-
+11. Each figure under ALL STYLES is exactly the sum of that figure in the styles' tables.
+12. The rest of the sheet, and the exit code, are the same with `--totals` as without it.
 ## Other rules
 - The election office supplies the equations and the known mistakes, in a rules file. None are built in.
 - A figure's last count is its last recount in the file, even one that stands above the first count. A pile is agreed if its last two counts are equal. A total never is.
@@ -39,7 +40,7 @@ None.
 - A style's heading and an equation's "holds" or "OFF BY" line are never wrapped. A place with a colon in it is printed after `Place:`, so that it can't pass for a verdict.
 - The sheet says how far off a figure would be, and never prints a corrected count.
 - A line ends with LF, CR LF, a lone CR, or any other line break that Unicode has, such as those in text pasted from a word processor.
-- A count, or a style's notes of one incident, can be at most 999,999,999.
+- A count, or a style's notes of one incident, can be at most 999,999,999. A sum under ALL STYLES can be larger, and is shown in full.
 - A figure appears at most once in an equation, and an equation has no constants.
 - Rules with no equation, and counts with no style, are refused. The first problem in a file is reported, and no sheet is printed.
 - A style's name is written and matched alike in both files, and one that's listed twice is refused. The sheet keeps the counts' order and spelling.
