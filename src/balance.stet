@@ -1,6 +1,6 @@
 // Applies the equations. Each style is balanced by itself, and no figure is ever added up across
 // styles.
-import ./counts { Count, Counts, Style, StyleId }
+import ./counts { Counts, Style, StyleId }
 import ./rules { Equation, Rules, Term }
 
 // Every style has a value for each figure in each equation.
@@ -12,10 +12,10 @@ pub spec fn is_complete(office: Rules, entered: Counts) -> Bool {
 
 // What a side of an equation comes to, if each figure has the given value. The zero is only here
 // because a spec has to cover every input: main proves that what it reads `is_complete`.
-pub spec fn exact_side(terms: [Term], values: [Count]) -> Int {
+pub spec fn exact_side(terms: [Term], values: [Int]) -> Int {
   terms.sum(term => match term.sign {
-    :plus => Int(values.get(term.figure) else 0)
-    :minus => -Int(values.get(term.figure) else 0)
+    :plus => values.get(term.figure) else 0
+    :minus => -(values.get(term.figure) else 0)
   })
 }
 
@@ -29,7 +29,7 @@ pub spec fn all_hold(office: Rules, entered: Counts) -> Bool {
   }
 }
 
-pub fn side_total(terms: [Term], values: [Count]) -> Int {
+pub fn side_total(terms: [Term], values: [Int]) -> Int {
   claim result == exact_side(terms, values)
 
   var total = 0

@@ -18,18 +18,18 @@ pub spec fn of_section(office: Rules, style: Style, finding: Finding?) -> [List<
 
 pub spec fn of_style(office: Rules, style: Style) -> [List<u8>] {
   [heading(office, style)]
-    + of_figures(office, style)
-    + office.equations.map(equation => equation_line(equation, style))
+    + of_figures(office, style.values)
+    + office.equations.map(equation => equation_line(equation, style.values))
 }
 
-pub spec fn of_figures(office: Rules, style: Style) -> [List<u8>] {
-  range_list(0, office.figures.size).flat_map(id => of_figure(office, style, id))
+pub spec fn of_figures(office: Rules, values: [Int]) -> [List<u8>] {
+  range_list(0, office.figures.size).flat_map(id => of_figure(office, values, id))
 }
 
 // The name and the count of a pile, a total, or an incident that's in an equation.
-pub spec fn of_figure(office: Rules, style: Style, id: Int) -> [List<u8>] {
+pub spec fn of_figure(office: Rules, values: [Int], id: Int) -> [List<u8>] {
   figure = office.figures.get(id) else return []
-  count = style.values.get(id) else return []
+  count = values.get(id) else return []
   is_used = any equation in office.equations {
     (any term in equation.left { term.figure == id })
       or (any term in equation.right { term.figure == id })
@@ -68,11 +68,10 @@ pub spec fn heading(office: Rules, style: Style) -> [u8] {
   }
 }
 
-pub spec fn equation_line(equation: Equation, style: Style) -> [u8] {
-  if holds(equation, style) { return "  {equation.label}: holds\n".bytes }
+pub spec fn equation_line(equation: Equation, values: [Int]) -> [u8] {
+  (left, right) = (exact_side(equation.left, values), exact_side(equation.right, values))
+  if left == right { return "  {equation.label}: holds\n".bytes }
 
-  (left, right) =
-    (exact_side(equation.left, style.values), exact_side(equation.right, style.values))
   "  {equation.label}: OFF BY ".bytes + signed_decimal(max(left - right, right - left)) + ['\n']
 }
 

@@ -73,9 +73,9 @@ fn add_style(edit sheet: Page, office: Rules, style: Style) {
 
   status = if balance.is_balanced(office, style) { "BALANCED" } else { "NOT BALANCED" }
   sheet.state("\nSTYLE {style.name}: {status}\n")
-  add_figures(edit sheet, office, style)
+  add_figures(edit sheet, office, style.values, id => style.earlier.has(id))
   sheet.blank_line()
-  for equation in office.equations { add_equation(edit sheet, office, equation, style) }
+  for equation in office.equations { add_equation(edit sheet, office, equation, style.values) }
 }
 
 fn style_names(entered: Counts, styles: [StyleId]) -> Text {
@@ -90,11 +90,13 @@ table source(kind: Kind) -> Str {
 }
 
 // The columns are padded here and not by a library, so that the proof can follow each count.
-fn add_figures(edit sheet: Page, office: Rules, style: Style) {
-  claim sheet.stated == old sheet.stated + phrases.of_figures(office, style)
+fn add_figures(edit sheet: Page, office: Rules, values: [Int], is_recounted: fn(FigureId) -> Bool) {
+  claim sheet.stated == old sheet.stated + phrases.of_figures(office, values)
 
-  widths = column_widths(office, style)
-  for id in 0..office.figures.size { add_figure(edit sheet, office, style, id, widths) }
+  widths = column_widths(office, values)
+  for id in 0..office.figures.size {
+    add_figure(edit sheet, office, values, id, is_recounted(id), widths)
+  }
 }
 
 // The other incidents are only listed with the notes, since they can't affect the balance.
@@ -104,49 +106,56 @@ fn is_shown(office: Rules, id: FigureId) -> Bool {
 
 data Widths { name: Int = 0, count: Int = 0, source: Int = 0 }
 
-fn column_widths(office: Rules, style: Style) -> Widths {
+fn column_widths(office: Rules, values: [Int]) -> Widths {
   var widths = Widths {}
   for id, figure in office.figures {
     if not is_shown(office, id) { continue }
     widths.name = max(widths.name, unicode.display_width(figure.name))
-    widths.count = max(widths.count, "{style.values[id]}".size)
+    widths.count = max(widths.count, "{values[id]}".size)
     widths.source = max(widths.source, source(figure.kind).size)
   }
 
   widths
 }
 
-fn add_figure(edit sheet: Page, office: Rules, style: Style, id: FigureId, widths: Widths) {
-  claim sheet.stated == old sheet.stated + phrases.of_figure(office, style, id)
+fn add_figure(
+  edit sheet: Page,
+  office: Rules,
+  values: [Int],
+  id: FigureId,
+  is_recounted: Bool,
+  widths: Widths,
+) {
+  claim sheet.stated == old sheet.stated + phrases.of_figure(office, values, id)
 
   if not is_shown(office, id) { return }
 
-  (figure, count) = (office.figures[id], style.values[id])
+  (figure, count) = (office.figures[id], values[id])
   sheet.state("  {figure.name} ")
   sheet.spaces(widths.name - unicode.display_width(figure.name) + widths.count - "{count}".size)
   sheet.state(" {count}  ")
-  mark = if style.earlier.has(id) { " (recounted)" } else { "" }
+  mark = if is_recounted { " (recounted)" } else { "" }
   sheet.add("{source(figure.kind).pad_end(widths.source)}  {figure.label}{mark}\n")
 }
 
-fn add_equation(edit sheet: Page, office: Rules, equation: Equation, style: Style) {
-  claim sheet.stated == old sheet.stated + [phrases.equation_line(equation, style)]
+fn add_equation(edit sheet: Page, office: Rules, equation: Equation, values: [Int]) {
+  claim sheet.stated == old sheet.stated + [phrases.equation_line(equation, values)]
 
-  gap = balance.gap(equation, style)
+  gap = balance.side_total(equation.left, values) - balance.side_total(equation.right, values)
   sheet.state("  {equation.label}: {if gap == 0 { "holds" } else { "OFF BY {gap.abs()}" }}\n")
-  add_side(edit sheet, office, equation.left, style)
-  add_side(edit sheet, office, equation.right, style)
+  add_side(edit sheet, office, equation.left, values)
+  add_side(edit sheet, office, equation.right, values)
 }
 
 // Shows the working, as in "315 = received 500 - unused 185".
-fn add_side(edit sheet: Page, office: Rules, terms: [Term], style: Style) {
+fn add_side(edit sheet: Page, office: Rules, terms: [Term], values: [Int]) {
   var working = List<Text>()
   for at, term in terms {
     if term.sign is :minus { working.push("-") } else if at > 0 { working.push("+") }
-    working.push("{office.figures[term.figure].name} {style.values[term.figure]}")
+    working.push("{office.figures[term.figure].name} {values[term.figure]}")
   }
 
-  total = "{balance.side_total(terms, style.values)}"
+  total = "{balance.side_total(terms, values)}"
   sheet.item(4, "{total.pad_start(5)} = ", working.join(" "))
 }
 
