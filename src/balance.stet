@@ -1,5 +1,5 @@
-// Applies the equations. Each style is balanced by itself, and no figure is ever added up across
-// styles.
+// Applies the equations. Each style is balanced by itself, and never by figures that are added up
+// across styles.
 import ./counts { Counts, Style, StyleId }
 import ./rules { Equation, Rules, Term }
 

@@ -17,7 +17,8 @@ import ./sheet
 data Options {
   rules: cli.File,
   counts: cli.File,
-  all: Bool,  // list all of each style's explanations, not just the first five
+  all: Bool,     // list all of each style's explanations, not just the first five
+  totals: Bool,  // also show each figure added up over all the styles
 }
 
 Options is cli.Cli { rules as "RULES", counts as "COUNTS" }
@@ -44,13 +45,13 @@ fn print_sheet(options: Options) -> u8 {
   // It prints one sheet and nothing else, and the exit code follows the counts on that sheet.
   claim sheet.render.calls.size <= 1
   claim if succeeds {
-    any sheet.render(office, entered, _) returned text {
+    any sheet.render(office, entered, _, _) returned text {
       io.printed() == text.bytes and result == if balance.all_hold(office, entered) { 0 } else { 1 }
     }
   }
 
   // The sheet is given what was read from the two files, unchanged.
-  claim before sheet.render(office, entered, _) {
+  claim before sheet.render(office, entered, _, _) {
     (any rules_file.parse(text) returned parsed {
       identical(parsed, office) and any io.read_text(path, _) returned contents {
         path == options.rules.path() and contents == text
@@ -66,19 +67,19 @@ fn print_sheet(options: Options) -> u8 {
   }
 
   // There's something to balance, and no equation has a figure without a value.
-  claim before sheet.render(office, entered, _) {
+  claim before sheet.render(office, entered, _, _) {
     not office.equations.is_empty()
       and not entered.styles.is_empty()
       and balance.is_complete(office, entered)
   }
 
   // Nothing is left unchecked.
-  claim before sheet.render(office, entered, _) {
+  claim before sheet.render(office, entered, _, _) {
     office.checks_every_count() and entries.has_listed_styles(office, entered)
   }
 
   // It's given a finding for each style with gaps, and only explanations that are exact.
-  claim before sheet.render(office, entered, open) {
+  claim before sheet.render(office, entered, open, _) {
     open.map(finding => finding.style) == balance.unbalanced_styles(office, entered)
       and every finding in open {
         every found in finding.explanations { explanation.explains(office, entered, found.guesses) }
@@ -88,7 +89,7 @@ fn print_sheet(options: Options) -> u8 {
   office = load(options.rules, text => rules_file.parse(text))
   entered = load(options.counts, text => counts_file.parse(office, text))
   open = findings.collect(office, entered, if options.all { none } else { explanations_shown })
-  io.write_stdout(sheet.render(office, entered, open))
+  io.write_stdout(sheet.render(office, entered, open, options.totals))
   exit_code(office, entered)
 }
 

@@ -10,7 +10,7 @@ import ./rules { Rules, Term }
 import ./rules_file
 import ./sheet
 
-data Day { office: Rules, entered: Counts, open: List<Finding>, printed: Text }
+data Day { office: Rules, entered: Counts, open: List<Finding>, printed: Text, with_totals: Text }
 
 // Now and then, a figure is `large`. Half the days have recounts.
 fn made_up_day(seed: Int, large: Count) -> Day {
@@ -28,7 +28,9 @@ fn made_up_day(seed: Int, large: Count) -> Day {
   read_rules = rules_file.parse(made_up.rules_text(office))
   read_counts = counts_file.parse(read_rules, made_up.counts_text(edit rng, office, entered))
   open = findings.collect(read_rules, read_counts, 1 + rng.below(5))
-  Day { office, printed: sheet.render(read_rules, read_counts, open), entered, open }
+  printed = sheet.render(read_rules, read_counts, open, with_totals: false)
+  with_totals = sheet.render(read_rules, read_counts, open, with_totals: true)
+  Day { office, entered, open, printed, with_totals }
 }
 
 // Splits a text before each line that's indented by `indent` or less.
@@ -67,8 +69,13 @@ fn working(terms: [Term], values: [Int]) -> Text {
 
 // What a style's section says before any explanation.
 fn expected_section(office: Rules, id: Int, values: [Int], recounted: [Size]) -> List<Text> {
+  heading = "STYLE S{id}: {if balances(office, values) { "" } else { "NOT " }}BALANCED"
+  [heading] + expected_figures(office, values, recounted)
+}
+
+// The table's rows, and then each equation with its working.
+fn expected_figures(office: Rules, values: [Int], recounted: [Size]) -> List<Text> {
   var expected = List<Text>()
-  expected.push("STYLE S{id}: {if balances(office, values) { "" } else { "NOT " }}BALANCED")
   for figure, source in ["record", "hand count", "hand count", "notes"] {
     is_used = office.equations.any(one => (one.left + one.right).any(term => term.figure == figure))
     if source != "notes" or is_used {
@@ -108,6 +115,29 @@ fn check_counts_and_verdicts(day: Day) {
 
   expect day.printed.lines().filter(line => line.contains("RESULT")) == [verdict]
   expect day.printed.count("BALANCED") == sections.size + 1
+}
+
+// What --totals adds. It has to be one piece, right after the last style, and change nothing else.
+fn added_section(day: Day) -> Text {
+  starts = ["\nNOTES FROM THE DAY\n", "\nRECOUNTS\n", "\nRESULT: "]
+  at = starts.filter_map(start => day.printed.find_bytes(start)).min()
+    else panic("every sheet has a result")
+  (before, after) = (day.printed[..at], day.printed[at..])
+  expect day.with_totals.starts_with(before) and day.with_totals.ends_with(after)
+  day.with_totals[at..day.with_totals.size - after.size]
+}
+
+fn check_totals(day: Day) {
+  var sums = List.filled(day.office.figures.size, 0)
+  for values in day.values() {
+    for figure, value in values { sums[figure] += value }
+  }
+
+  is_balanced = day.values().all(values => balances(day.office, values))
+  heading = "ALL STYLES: {if is_balanced { "" } else { "NOT " }}BALANCED"
+  recounted = day.entered.styles.flat_map(style => style.earlier.keys())
+  expect blocks(added_section(day), 2).map(block => squeezed(block))
+    == [heading] + expected_figures(day.office, sums, recounted)
 }
 
 // Wherever a mistake is named, its entry has already said "unconfirmed", in any wording. Returns
@@ -250,6 +280,10 @@ test "the sheet has the counts as entered, and true verdicts" (seed: Int, large:
   check_counts_and_verdicts(made_up_day(seed, large))
 }
 
+test "--totals adds the styles' sums, and changes nothing else" (seed: Int, large: Count) {
+  check_totals(made_up_day(seed, large))
+}
+
 test "the sheet has the day's notes, and the mistakes that were found" (seed: Int, large: Count) {
   day = made_up_day(seed, large)
   check_notes(day)
@@ -277,6 +311,7 @@ test "the made-up sheets have explanations, suspect piles and balanced results" 
   for seed in 0..2_000 {
     day = made_up_day(seed, 999_999_999)
     check_counts_and_verdicts(day)
+    check_totals(day)
     check_recounts(day)
     check_findings(day)
     explanations += check_explanations(day)

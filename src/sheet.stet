@@ -8,8 +8,9 @@ import ./page { Page, has_in_order }
 import ./phrases
 import ./recount { Check }
 import ./rules { Equation, FigureId, Kind, Rules, Term }
+import ./totals
 
-pub fn render(office: Rules, entered: Counts, open: [Finding]) -> Text {
+pub fn render(office: Rules, entered: Counts, open: [Finding], with_totals: Bool) -> Text {
   // The sheet has the counts that were read, verdicts that are true of them, and an "unconfirmed"
   // label for each explanation. This doesn't say what else it has.
   claim has_in_order(
@@ -33,6 +34,7 @@ pub fn render(office: Rules, entered: Counts, open: [Finding]) -> Text {
   }
 
   add_sections(edit sheet, office, entered, open)
+  if with_totals { add_totals(edit sheet, office, entered) }
   add_notes(edit sheet, office, entered)
   add_recounts(edit sheet, office, entered)
   add_verdict(edit sheet, office, entered)
@@ -76,6 +78,17 @@ fn add_style(edit sheet: Page, office: Rules, style: Style) {
   add_figures(edit sheet, office, style.values, id => style.earlier.has(id))
   sheet.blank_line()
   for equation in office.equations { add_equation(edit sheet, office, equation, style.values) }
+}
+
+fn add_totals(edit sheet: Page, office: Rules, entered: Counts) {
+  // The heading follows the styles and not the sums, in which a surplus can hide a shortage.
+  is_balanced = balance.unbalanced_styles(office, entered).is_empty()
+  sheet.state("\nALL STYLES: {if is_balanced { "BALANCED" } else { "NOT BALANCED" }}\n")
+
+  sums = totals.add_up(office, entered)
+  add_figures(edit sheet, office, sums, id => entered.styles.any(style => style.earlier.has(id)))
+  sheet.blank_line()
+  for equation in office.equations { add_equation(edit sheet, office, equation, sums) }
 }
 
 fn style_names(entered: Counts, styles: [StyleId]) -> Text {

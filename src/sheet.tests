@@ -11,10 +11,10 @@ const small_rules = """
   equation Supply: given - fled = voted
   """
 
-fn sheet_for(rules_text: Str, counts_text: Str) -> Text {
+fn sheet_for(rules_text: Str, counts_text: Str, with_totals: Bool = false) -> Text {
   office = rules_file.parse(rules_text)
   entered = counts_file.parse(office, counts_text)
-  render(office, entered, findings.collect(office, entered, none))
+  render(office, entered, findings.collect(office, entered, none), with_totals)
 }
 
 test "a balanced sheet shows the figures, the working and the notes" {
@@ -164,4 +164,10 @@ test "no pile is left if only records disagree, even with no recounts" {
   office = "{small_rules}\ntotal signed: Signatures\nequation Roll: signed = given"
   expect sheet_for(office, "style: A\ngiven: 5\nvoted: 5\nsigned: 6")
     .contains("A.\n\nNO PILE LEFT TO RECOUNT. Report any gap that remains.\n\nRECORDS TO CHECK\n")
+}
+
+test "gaps that cancel don't balance the whole polling place" {
+  entered = "style: A\ngiven: 5\nvoted: 7\nstyle: B\ngiven: 5\nvoted: 3"
+  text = sheet_for(small_rules, entered, with_totals: true)
+  expect text.contains("\nALL STYLES: NOT BALANCED\n") and not text.contains(": BALANCED")
 }
