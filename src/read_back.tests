@@ -136,8 +136,20 @@ fn check_totals(day: Day) {
   is_balanced = day.values().all(values => balances(day.office, values))
   heading = "ALL STYLES: {if is_balanced { "" } else { "NOT " }}BALANCED"
   recounted = day.entered.styles.flat_map(style => style.earlier.keys())
-  expect blocks(added_section(day), 2).map(block => squeezed(block))
-    == [heading] + expected_figures(day.office, sums, recounted)
+  var expected = [heading] + expected_figures(day.office, sums, recounted)
+  for equation in day.office.equations {
+    var off = List<Text>()
+    for id, values in day.values() {
+      if add_up(equation.left, values) != add_up(equation.right, values) { off.push("S{id}") }
+    }
+
+    edit entry =
+      expected.first_where(one => one.starts_with("{equation.label}: holds")) else continue
+    if off.is_empty() { continue }
+    entry.add(" Warning: the sums agree, but gaps remain in styles {off.join(", ")}.")
+  }
+
+  expect blocks(added_section(day), 2).map(block => squeezed(block)) == expected
 }
 
 // Wherever a mistake is named, its entry has already said "unconfirmed", in any wording. Returns
@@ -307,7 +319,7 @@ test "undoing a printed explanation balances its styles" (seed: Int, large: Coun
 }
 
 test "the made-up sheets have explanations, suspect piles and balanced results" {
-  var explanations = 0, labeled = 0, balanced = 0, done = 0
+  var explanations = 0, labeled = 0, balanced = 0, done = 0, warned = 0
   for seed in 0..2_000 {
     day = made_up_day(seed, 999_999_999)
     check_counts_and_verdicts(day)
@@ -318,8 +330,9 @@ test "the made-up sheets have explanations, suspect piles and balanced results" 
     labeled += check_labels(day)
     if check_piles(day) { done += 1 }
     if day.printed.contains("RESULT: BALANCED") { balanced += 1 }
+    if day.with_totals.contains("Warning: ") { warned += 1 }
   }
 
   expect explanations >= 500 and labeled - explanations >= 500 and balanced >= 10
-  expect done >= 10
+  expect done >= 10 and warned >= 10
 }

@@ -88,7 +88,19 @@ fn add_totals(edit sheet: Page, office: Rules, entered: Counts) {
   sums = totals.add_up(office, entered)
   add_figures(edit sheet, office, sums, id => entered.styles.any(style => style.earlier.has(id)))
   sheet.blank_line()
-  for equation in office.equations { add_equation(edit sheet, office, equation, sums) }
+  for equation in office.equations {
+    add_equation(edit sheet, office, equation, sums)
+    add_warning(edit sheet, entered, equation, sums)
+  }
+}
+
+// Keeps a "holds" that's only true of the sums from passing for an all-clear.
+fn add_warning(edit sheet: Page, entered: Counts, equation: Equation, sums: [Int]) {
+  styles = totals.hidden_gaps(equation, entered, sums)
+  if styles.is_empty() { return }
+
+  sheet.state("    Warning: ")
+  sheet.finish_line("the sums agree, but gaps remain in {style_names(entered, styles)}.")
 }
 
 fn style_names(entered: Counts, styles: [StyleId]) -> Text {

@@ -169,5 +169,19 @@ test "no pile is left if only records disagree, even with no recounts" {
 test "gaps that cancel don't balance the whole polling place" {
   entered = "style: A\ngiven: 5\nvoted: 7\nstyle: B\ngiven: 5\nvoted: 3"
   text = sheet_for(small_rules, entered, with_totals: true)
-  expect text.contains("\nALL STYLES: NOT BALANCED\n") and not text.contains(": BALANCED")
+  expect not text.contains(": BALANCED")
+  expect text.contains("""
+
+    ALL STYLES: NOT BALANCED
+      given  10  record      Ballots given
+      voted  10  hand count  Ballot box
+      fled    0  notes       Voter left
+
+      Supply: holds
+           10 = given 10 - fled 0
+           10 = voted 10
+        Warning: the sums agree, but gaps remain in styles A, B.
+
+    RESULT: NOT BALANCED. Gaps remain in styles A, B.
+    """)
 }
