@@ -24,3 +24,10 @@ expect_equal 'exit code' 1 "$code"
 expect_equal 'styles that balance' 750 "$(grep -c '^STYLE .*: BALANCED$' sheet)"
 expect_equal 'styles with gaps' 250 "$(grep -c '^STYLE .*: NOT BALANCED$' sheet)"
 expect_equal 'styles with explanations' 250 "$(grep -c '^  1\. UNCONFIRMED\. ' sheet)"
+
+code=0
+"$PROGRAM" "$rules" counts --totals > with_totals || code=$?
+expect_equal 'exit code with --totals' 1 "$code"
+expect_equal 'heading' 'ALL STYLES: NOT BALANCED' "$(grep '^ALL STYLES' with_totals)"
+expect_equal 'sums of the ballot boxes' 1 "$(grep -c '^  voted  *60000  ' with_totals)"
+awk '/^[A-Z]/ { is_added = /^ALL STYLES/ } !is_added' with_totals | cmp - sheet
