@@ -86,6 +86,8 @@ fn print_sheet(options: Options) -> u8 {
       }
   }
 
+  claim before sheet.render(_, _, _, with_totals) { with_totals == options.totals }
+
   office = load(options.rules, text => rules_file.parse(text))
   entered = load(options.counts, text => counts_file.parse(office, text))
   open = findings.collect(office, entered, if options.all { none } else { explanations_shown })

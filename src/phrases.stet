@@ -5,6 +5,7 @@ import ./counts { Counts, Style }
 import ./findings { Finding }
 import ./recount { Check }
 import ./rules { Equation, Rules }
+import ./totals { exact_sums, hides_a_gap }
 
 pub spec fn of_sections(office: Rules, entered: Counts, open: [Finding]) -> [List<u8>] {
   range_list(0, entered.styles.size).flat_map(id => {
@@ -20,6 +21,19 @@ pub spec fn of_style(office: Rules, style: Style) -> [List<u8>] {
   [heading(office, style)]
     + of_figures(office, style.values)
     + office.equations.map(equation => equation_line(equation, style.values))
+}
+
+pub spec fn of_totals(office: Rules, entered: Counts) -> [List<u8>] {
+  sums = exact_sums(office, entered)
+  [totals_heading(office, entered)]
+    + of_figures(office, sums)
+    + office.equations.flat_map(equation => {
+      [equation_line(equation, sums)] + of_warning(equation, entered, sums)
+    })
+}
+
+pub spec fn of_warning(equation: Equation, entered: Counts, sums: [Int]) -> [List<u8>] {
+  if hides_a_gap(equation, entered, sums) { ["    Warning: ".bytes] } else { [] }
 }
 
 pub spec fn of_figures(office: Rules, values: [Int]) -> [List<u8>] {
@@ -65,6 +79,15 @@ pub spec fn heading(office: Rules, style: Style) -> [u8] {
     "\nSTYLE {style.name}: BALANCED\n".bytes
   } else {
     "\nSTYLE {style.name}: NOT BALANCED\n".bytes
+  }
+}
+
+// However the sums come out, a gap in any style keeps this from saying BALANCED.
+pub spec fn totals_heading(office: Rules, entered: Counts) -> [u8] {
+  if all_hold(office, entered) {
+    "\nALL STYLES: BALANCED\n".bytes
+  } else {
+    "\nALL STYLES: NOT BALANCED\n".bytes
   }
 }
 

@@ -16,6 +16,7 @@ pub fn render(office: Rules, entered: Counts, open: [Finding], with_totals: Bool
   claim has_in_order(
     result.bytes,
     phrases.of_sections(office, entered, open)
+      + (if with_totals { phrases.of_totals(office, entered) } else { [] })
       + [phrases.verdict(office, entered)]
       + phrases.of_piles(open, recount.plan(office, entered, open, :pile))
       + phrases.of_checks(recount.plan(office, entered, open, :total)),
@@ -81,6 +82,8 @@ fn add_style(edit sheet: Page, office: Rules, style: Style) {
 }
 
 fn add_totals(edit sheet: Page, office: Rules, entered: Counts) {
+  claim sheet.stated == old sheet.stated + phrases.of_totals(office, entered)
+
   // The heading follows the styles and not the sums, in which a surplus can hide a shortage.
   is_balanced = balance.unbalanced_styles(office, entered).is_empty()
   sheet.state("\nALL STYLES: {if is_balanced { "BALANCED" } else { "NOT BALANCED" }}\n")
@@ -96,6 +99,8 @@ fn add_totals(edit sheet: Page, office: Rules, entered: Counts) {
 
 // Keeps a "holds" that's only true of the sums from passing for an all-clear.
 fn add_warning(edit sheet: Page, entered: Counts, equation: Equation, sums: [Int]) {
+  claim sheet.stated == old sheet.stated + phrases.of_warning(equation, entered, sums)
+
   styles = totals.hidden_gaps(equation, entered, sums)
   if styles.is_empty() { return }
 
