@@ -29,6 +29,18 @@ If no pile of a style is left under suspicion, the others in its failing equatio
 
 Each style shows its first five explanations, and `--all` shows the rest. Even then, a longer explanation is left out unless the notes fit it better than every shorter one, so what really happened may not be listed.
 
+For the office's ballot statement, `--totals` adds a section after the last style's, with each figure's last counts added up over all the styles:
+```text
+ALL STYLES: NOT BALANCED
+  received     800  record      Ballots received
+  ...
+  Supply: holds
+      475 = received 800 - unused 325
+      475 = voted 459 + emergency 4 + provisional 7 + spoiled 4 + walkout 1
+    Warning: the sums agree, but gaps remain in styles 102, 103.
+```
+A row ends with `(recounted)` if that figure was recounted in any style. In a sum, one style's surplus can hide another's shortage. So the heading says BALANCED only if every style balances, and an equation that holds of the sums but not in every style gets that warning. An `OFF BY` here is the difference of the sums, which can be less than a style's own gap.
+
 It exits with 0 if the sheet balances, 1 if it doesn't, 2 if a file or an option is wrong, and 3 if the sheet couldn't be printed in full.
 
 ## The two files
@@ -101,6 +113,7 @@ A total is never agreed, since a wrong tape reads the same twice.
 - **No listed style is forgotten.** If the rules file has any `style` lines, there's a sheet only if the counts have every one of those styles and no other. This too takes the splitting of lines and the matching of names on trust.
 - **Every pile and total on a sheet is in at least one equation.**
 - **The sheet carries the last counts and true verdicts.** For each style, in order, its text has a heading that says BALANCED or NOT BALANCED by whether all its equations hold, the name and count of each pile, total and incident that's in an equation, and each equation's "holds" or "OFF BY" line with the right gap. The result after them says BALANCED if every equation holds in every style, and NOT BALANCED otherwise. Neither another style's surplus nor an explanation has any say in these.
+- **With `--totals`, it carries exact sums.** Between the last style's section and the result, it has a heading that says ALL STYLES: BALANCED if every equation holds in every style, and NOT BALANCED otherwise. Then it has the same figures as a style, each with the sum of the styles' last counts, and each equation's "holds" or "OFF BY" line for those sums. A "Warning:" follows each "holds" whose equation fails in some style.
 - **It has the labels:** a numbered UNCONFIRMED for each explanation, and an "Unconfirmed:" for each pile or record that's listed because of one, or because an error there alone could explain the gaps.
 - **No agreed pile is on the list to recount.** A style with gaps has an entry on that list, unless every pile in its failing equations is agreed. The sheet is given its NO PILE LEFT line if gaps remain and the list is empty, and only if every pile in a failing equation is agreed.
 - **That sheet is all that's printed, and the exit code follows it:** 0 if every equation holds in every style, and 1 otherwise. If a file is refused or the output is lost, it's 2 or 3.
@@ -113,6 +126,7 @@ The proof about the sheet says that its text contains those phrases in that orde
 **Only tested:**
 - Reading the rest of the rules file, each note and the names in a recount, splitting a file into lines, matching names, which problem a refusal names, and that a valid file is accepted.
 - The rest of the sheet: that it has no second verdict, shows every earlier count and which piles are agreed, names the right piles to recount, names a mistake only after its label, and has the right working, notes and words for each explanation. The tests read back the sheets of made-up rules and counts, and undo each printed explanation to see that it balances.
+- That `--totals` adds its section and changes nothing else on the sheet, and that the section isn't there without it. Also that section's working, its `(recounted)` marks, which styles a warning names, and that there's no needless warning.
 - That the search misses no explanation that it should offer (NOTES.md says which), even where a mistake has only one way round or others are ruled out, that it repeats none, and their order. It's compared with a model that tries every combination, and has to explain days with planted mistakes.
 - Which other piles and records are listed, their order, and whether an error in one alone could explain the gaps. These are compared with a plain model.
 
