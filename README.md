@@ -109,17 +109,21 @@ A total is never agreed, since a wrong tape reads the same twice.
 
 ## What's proved, and what isn't
 **Proved:**
-- **The counts are the ones that were entered.** Each style has a value for every figure. A pile's or a total's first count is the number on its one line under that style's heading, so a file in which one is missing, repeated or not a number gets no sheet. Every recount is kept after it, in the file's order, and the figure's value is the last of them. An incident is the sum of the style's notes, as they were read. The proof starts from the file's `key: value` lines, and takes on trust how the file is split into them, which lines are recounts, and which figure and style a key names.
-- **No listed style is forgotten.** If the rules file has any `style` lines, there's a sheet only if the counts have every one of those styles and no other. This too takes the splitting of lines and the matching of names on trust.
+- **The counts are the ones that you entered.** If a first count is missing, repeated or not a number, there's no sheet. Every recount is kept, in the file's order, and the last count is the one that's used. An incident's figure is the sum of the style's notes of it.
+- **No listed style is forgotten.** If the rules list any styles, there's a sheet only if the counts have every one of them and no other.
 - **Every pile and total on a sheet is in at least one equation.**
-- **The sheet carries the last counts and true verdicts.** For each style, in order, its text has a heading that says BALANCED or NOT BALANCED by whether all its equations hold, the name and count of each pile, total and incident that's in an equation, and each equation's "holds" or "OFF BY" line with the right gap. The result after them says BALANCED if every equation holds in every style, and NOT BALANCED otherwise. Neither another style's surplus nor an explanation has any say in these.
-- **With `--totals`, it carries exact sums.** Between the last style's section and the result, it has a heading that says ALL STYLES: BALANCED if every equation holds in every style, and NOT BALANCED otherwise. Then it has the same figures as a style, each with the sum of the styles' last counts, and each equation's "holds" or "OFF BY" line for those sums. A "Warning:" follows each "holds" whose equation fails in some style.
-- **It has the labels:** a numbered UNCONFIRMED for each explanation, and an "Unconfirmed:" for each pile or record that's listed because of one, or because an error there alone could explain the gaps.
-- **No agreed pile is on the list to recount.** A style with gaps has an entry on that list, unless every pile in its failing equations is agreed. The sheet is given its NO PILE LEFT line if gaps remain and the list is empty, and only if every pile in a failing equation is agreed.
-- **That sheet is all that's printed, and the exit code follows it:** 0 if every equation holds in every style, and 1 otherwise. If a file is refused or the output is lost, it's 2 or 3.
-- **The check on explanations is exact.** It accepts just those that are one to three known mistakes of at least one ballot each, close every equation of every style that they name, leave no figure below zero, and have no mistake that an agreed pile rules out. A mistake that does the same to both styles also has to have the earlier style first, so it's never accepted both ways round.
+- **The sheet has the last counts and true verdicts.** Each equation's "holds" or "OFF BY" line has the right gap. A style's heading says BALANCED just when all its equations hold, and the result says so just when every style balances. Neither another style's surplus nor an explanation has any say in these.
+- **With `--totals`, the sums are exact.** Each figure is the sum of the styles' last counts, and each "holds" or "OFF BY" line is true of those sums. The heading says BALANCED just when every style balances. A warning follows each "holds" whose equation fails in some style.
+- **Every explanation is labeled as unconfirmed.** So is each pile or record that's listed because of one, or because an error there alone could explain the gaps.
+- **No agreed pile is chosen for a recount.** Each style with gaps gets something to recount, unless every pile in its failing equations is agreed. That the sheet names the piles that were chosen is only tested.
+- **You aren't told to stop while a failing equation has a pile that isn't agreed.** If gaps remain and there's no pile to list, the sheet says NO PILE LEFT TO RECOUNT.
+- **One sheet is all that's printed, and the exit code follows it:** 0 if every style balances, and 1 otherwise. If a file is refused or the output is lost, it's 2 or 3.
+- **The check on explanations is exact.** It accepts just those that are one to three known mistakes of at least one ballot each, close every equation of every style that they name, leave no figure below zero, and have no mistake that an agreed pile rules out. A mistake that does the same to both styles is accepted only with the earlier style first.
 
-The proof about the sheet says that its text contains those phrases in that order. It doesn't say what stands between them. The proofs take the equations and mistakes as they were read from the rules file, and don't rule out a crash.
+**Where the proofs stop:**
+- They take some of the reading on trust: how a file is split into lines, which lines are recounts, how names are matched, and that every note, equation and mistake is read as it was written.
+- They show that the sheet has those counts, verdicts and labels, in order. They don't say what else is on it.
+- They don't rule out a crash, or a good file being refused.
 
 **Checked on every run:** each explanation goes through that check before it reaches the sheet. If one failed, the program would stop without printing a sheet. The runtime also lets the program read only its two files, and write to none.
 
