@@ -5,7 +5,7 @@ import ./counts { Counts, Style }
 import ./findings { Finding }
 import ./recount { Check }
 import ./rules { Equation, Rules }
-import ./totals { exact_sums, hides_a_gap }
+import ./totals { exact_sums, has_canceling_gaps, hides_a_gap }
 
 pub spec fn of_sections(office: Rules, entered: Counts, open: [Finding]) -> [List<u8>] {
   range_list(0, entered.styles.size).flat_map(id => {
@@ -33,7 +33,8 @@ pub spec fn of_totals(office: Rules, entered: Counts) -> [List<u8>] {
 }
 
 pub spec fn of_warning(equation: Equation, entered: Counts, sums: [Int]) -> [List<u8>] {
-  if hides_a_gap(equation, entered, sums) { ["    Warning: ".bytes] } else { [] }
+  is_due = has_canceling_gaps(equation, entered) or hides_a_gap(equation, entered, sums)
+  if is_due { ["    Warning: ".bytes] } else { [] }
 }
 
 pub spec fn of_figures(office: Rules, values: [Int]) -> [List<u8>] {

@@ -6,7 +6,7 @@ import ./counts_file
 import ./explanation { Guess }
 import ./findings { Finding }
 import ./made_up
-import ./rules { Rules, Term }
+import ./rules { Equation, Rules, Term }
 import ./rules_file
 import ./sheet
 
@@ -127,6 +127,24 @@ fn added_section(day: Day) -> Text {
   day.with_totals[at..day.with_totals.size - after.size]
 }
 
+// What follows an equation's working under ALL STYLES, if its sums show less than is in question.
+fn expected_warning(day: Day, equation: Equation) -> Text {
+  var off = List<Text>(), shown = 0, in_question = 0
+  for id, values in day.values() {
+    gap = add_up(equation.left, values) - add_up(equation.right, values)
+    if gap != 0 { off.push("S{id}") }
+    shown += gap
+    in_question += gap.abs()
+  }
+
+  if shown.abs() == in_question { return "" }
+  if shown == 0 {
+    return " Warning: the sums agree, but gaps remain in styles {off.join(", ")}."
+  }
+
+  " Warning: gaps partly cancel. Those in styles {off.join(", ")} add up to {in_question}."
+}
+
 fn check_totals(day: Day) {
   var sums = List.filled(day.office.figures.size, 0)
   for values in day.values() {
@@ -138,15 +156,9 @@ fn check_totals(day: Day) {
   recounted = day.entered.styles.flat_map(style => style.earlier.keys())
   var expected = [heading] + expected_figures(day.office, sums, recounted)
   for equation in day.office.equations {
-    var off = List<Text>()
-    for id, values in day.values() {
-      if add_up(equation.left, values) != add_up(equation.right, values) { off.push("S{id}") }
-    }
-
-    edit entry =
-      expected.first_where(one => one.starts_with("{equation.label}: holds")) else continue
-    if off.is_empty() { continue }
-    entry.add(" Warning: the sums agree, but gaps remain in styles {off.join(", ")}.")
+    edit entry = expected.first_where(one => one.starts_with("{equation.label}: "))
+      else panic("each equation has an entry")
+    entry.add(expected_warning(day, equation))
   }
 
   expect blocks(added_section(day), 2).map(block => squeezed(block)) == expected
@@ -319,7 +331,7 @@ test "undoing a printed explanation balances its styles" (seed: Int, large: Coun
 }
 
 test "the made-up sheets have explanations, suspect piles and balanced results" {
-  var explanations = 0, labeled = 0, balanced = 0, done = 0, warned = 0
+  var explanations = 0, labeled = 0, balanced = 0, done = 0, canceled = 0, partly_canceled = 0
   for seed in 0..2_000 {
     day = made_up_day(seed, 999_999_999)
     check_counts_and_verdicts(day)
@@ -330,9 +342,10 @@ test "the made-up sheets have explanations, suspect piles and balanced results" 
     labeled += check_labels(day)
     if check_piles(day) { done += 1 }
     if day.printed.contains("RESULT: BALANCED") { balanced += 1 }
-    if day.with_totals.contains("Warning: ") { warned += 1 }
+    if day.with_totals.contains("Warning: the sums agree") { canceled += 1 }
+    if day.with_totals.contains("Warning: gaps partly") { partly_canceled += 1 }
   }
 
   expect explanations >= 500 and labeled - explanations >= 500 and balanced >= 10
-  expect done >= 10 and warned >= 10
+  expect done >= 10 and canceled >= 10 and partly_canceled >= 10
 }

@@ -18,6 +18,16 @@ pub fn add_up(office: Rules, entered: Counts) -> List<Int> {
   List.filled_by(office.figures.size, id => entered.styles.sum(style => Int(style.values[id])))
 }
 
+spec fn exact_gap(equation: Equation, values: [Int]) -> Int {
+  balance.exact_side(equation.left, values) - balance.exact_side(equation.right, values)
+}
+
+// The equation has a surplus in one style and a shortage in another.
+pub spec fn has_canceling_gaps(equation: Equation, entered: Counts) -> Bool {
+  (any style in entered.styles { exact_gap(equation, style.values) > 0 })
+    and (any style in entered.styles { exact_gap(equation, style.values) < 0 })
+}
+
 pub spec fn hides_a_gap(equation: Equation, entered: Counts, sums: [Int]) -> Bool {
   balance.exact_side(equation.left, sums) == balance.exact_side(equation.right, sums)
     and any style in entered.styles { not balance.holds(equation, style) }
