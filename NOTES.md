@@ -1,7 +1,7 @@
 # Notes
 
 ## Open questions about the spec
-- What should `--totals` say when gaps in different styles cancel? Judged by its sums alone, as a style is, the section would say `ALL STYLES: BALANCED`, which breaks rule 2. So it says NOT BALANCED, and an equation that holds only in the sums gets a warning that the ticket doesn't have. Where gaps cancel only in part, the line is `OFF BY` the difference of the sums, with no warning. Should that have one too?
+None.
 
 ## Rules that must always hold
 1. The sheet shows every count and recount as I entered it. Nothing is changed to make it balance: the verdict rests on each figure's last count, never on whichever fits best.
@@ -16,6 +16,8 @@
 10. I'm never sent back to an agreed pile, and I'm told that none is left only when every pile in a failing equation is agreed.
 11. Each figure under ALL STYLES is exactly the sum of that figure in the styles' tables.
 12. The rest of the sheet, and the exit code, are the same with `--totals` as without it.
+13. Under ALL STYLES, an equation gets a warning exactly when a surplus in one style cancels a shortage in another, wholly or in part.
+
 ## Other rules
 - The election office supplies the equations and the known mistakes, in a rules file. None are built in.
 - A figure's last count is its last recount in the file, even one that stands above the first count. A pile is agreed if its last two counts are equal. A total never is.

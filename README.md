@@ -39,7 +39,11 @@ ALL STYLES: NOT BALANCED
       475 = voted 459 + emergency 4 + provisional 7 + spoiled 4 + walkout 1
     Warning: the sums agree, but gaps remain in styles 102, 103.
 ```
-A row ends with `(recounted)` if that figure was recounted in any style. In a sum, one style's surplus can hide another's shortage. So the heading says BALANCED only if every style balances, and an equation that holds of the sums but not in every style gets that warning. An `OFF BY` here is the difference of the sums, which can be less than a style's own gap.
+A row ends with `(recounted)` if that figure was recounted in any style. In a sum, one style's surplus can hide another's shortage. So the heading says BALANCED only if every style balances, and an equation that holds of the sums but not in every style gets that warning. An `OFF BY` here is the difference of the sums. If that equation has a surplus in one style and a shortage in another, a warning names every style in which it fails, and adds up their own gaps:
+```text
+    Warning: gaps partly cancel. Those in styles A, B add up to 4.
+```
+Gaps that all go the same way get no warning.
 
 It exits with 0 if the sheet balances, 1 if it doesn't, 2 if a file or an option is wrong, and 3 if the sheet couldn't be printed in full.
 
@@ -113,7 +117,7 @@ A total is never agreed, since a wrong tape reads the same twice.
 - **No listed style is forgotten.** If the rules list any styles, there's a sheet only if the counts have every one of them and no other.
 - **Every pile and total on a sheet is in at least one equation.**
 - **The sheet has the last counts and true verdicts.** Each equation's "holds" or "OFF BY" line has the right gap. A style's heading says BALANCED just when all its equations hold, and the result says so just when every style balances. Neither another style's surplus nor an explanation has any say in these.
-- **With `--totals`, the sums are exact.** Each figure is the sum of the styles' last counts, and each "holds" or "OFF BY" line is true of those sums. The heading says BALANCED just when every style balances. A warning follows each "holds" whose equation fails in some style.
+- **With `--totals`, the sums are exact.** Each figure is the sum of the styles' last counts, and each "holds" or "OFF BY" line is true of those sums. The heading says BALANCED just when every style balances. A warning follows each equation that has a surplus in one style and a shortage in another, which includes each "holds" whose equation fails in some style.
 - **Every explanation is labeled as unconfirmed.** So is each pile or record that's listed because of one, or because an error there alone could explain the gaps.
 - **No agreed pile is chosen for a recount.** Each style with gaps gets something to recount, unless every pile in its failing equations is agreed. That the sheet names the piles that were chosen is only tested.
 - **You aren't told to stop while a failing equation has a pile that isn't agreed.** If gaps remain and there's no pile to list, the sheet says NO PILE LEFT TO RECOUNT.
@@ -130,7 +134,7 @@ A total is never agreed, since a wrong tape reads the same twice.
 **Only tested:**
 - Reading the rest of the rules file, each note and the names in a recount, splitting a file into lines, matching names, which problem a refusal names, and that a valid file is accepted.
 - The rest of the sheet: that it has no second verdict, shows every earlier count and which piles are agreed, names the right piles to recount, names a mistake only after its label, and has the right working, notes and words for each explanation. The tests read back the sheets of made-up rules and counts, and undo each printed explanation to see that it balances.
-- That `--totals` adds its section and changes nothing else on the sheet, and that the section isn't there without it. Also that section's working, its `(recounted)` marks, which styles a warning names, and that there's no needless warning.
+- That `--totals` adds its section and changes nothing else on the sheet, and that the section isn't there without it. Also that section's working, its `(recounted)` marks, a warning's words, styles and number, and that there's no needless warning.
 - That the search misses no explanation that it should offer (NOTES.md says which), even where a mistake has only one way round or others are ruled out, that it repeats none, and their order. It's compared with a model that tries every combination, and has to explain days with planted mistakes.
 - Which other piles and records are listed, their order, and whether an error in one alone could explain the gaps. These are compared with a plain model.
 

@@ -5,7 +5,7 @@ import ./counts { Counts, Style }
 import ./findings { Finding }
 import ./recount { Check }
 import ./rules { Equation, Rules }
-import ./totals { exact_sums, has_canceling_gaps, hides_a_gap }
+import ./totals { exact_sums, has_canceling_gaps }
 
 pub spec fn of_sections(office: Rules, entered: Counts, open: [Finding]) -> [List<u8>] {
   range_list(0, entered.styles.size).flat_map(id => {
@@ -28,13 +28,12 @@ pub spec fn of_totals(office: Rules, entered: Counts) -> [List<u8>] {
   [totals_heading(office, entered)]
     + of_figures(office, sums)
     + office.equations.flat_map(equation => {
-      [equation_line(equation, sums)] + of_warning(equation, entered, sums)
+      [equation_line(equation, sums)] + of_warning(equation, entered)
     })
 }
 
-pub spec fn of_warning(equation: Equation, entered: Counts, sums: [Int]) -> [List<u8>] {
-  is_due = has_canceling_gaps(equation, entered) or hides_a_gap(equation, entered, sums)
-  if is_due { ["    Warning: ".bytes] } else { [] }
+pub spec fn of_warning(equation: Equation, entered: Counts) -> [List<u8>] {
+  if has_canceling_gaps(equation, entered) { ["    Warning: ".bytes] } else { [] }
 }
 
 pub spec fn of_figures(office: Rules, values: [Int]) -> [List<u8>] {

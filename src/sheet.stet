@@ -97,15 +97,21 @@ fn add_totals(edit sheet: Page, office: Rules, entered: Counts) {
   }
 }
 
-// Keeps a "holds" that's only true of the sums from passing for an all-clear.
+// Keeps the sums from hiding gaps that cancel, wholly or in part.
 fn add_warning(edit sheet: Page, entered: Counts, equation: Equation, sums: [Int]) {
-  claim sheet.stated == old sheet.stated + phrases.of_warning(equation, entered, sums)
+  claim sheet.stated == old sheet.stated + phrases.of_warning(equation, entered)
 
-  styles = totals.hidden_gaps(equation, entered, sums)
+  styles = totals.canceling_styles(equation, entered)
   if styles.is_empty() { return }
 
+  names = style_names(entered, styles)
   sheet.state("    Warning: ")
-  sheet.finish_line("the sums agree, but gaps remain in {style_names(entered, styles)}.")
+  if balance.side_total(equation.left, sums) == balance.side_total(equation.right, sums) {
+    sheet.finish_line("the sums agree, but gaps remain in {names}.")
+  } else {
+    in_question = styles.sum(id => balance.gap(equation, entered.styles[id]).abs())
+    sheet.finish_line("gaps partly cancel. Those in {names} add up to {in_question}.")
+  }
 }
 
 fn style_names(entered: Counts, styles: [StyleId]) -> Text {

@@ -185,3 +185,10 @@ test "gaps that cancel don't balance the whole polling place" {
     RESULT: NOT BALANCED. Gaps remain in styles A, B.
     """)
 }
+
+test "gaps that partly cancel are added up in full" {
+  counts = [("A", 999_999_999, 0), ("B", 0, 999_999_999), ("C", 0, 999_999_999)]
+  entered = counts.map(((name, given, voted)) => "style: {name}\ngiven: {given}\nvoted: {voted}\n")
+  expect sheet_for(small_rules, entered.join(""), with_totals: true)
+    .contains("    Warning: gaps partly cancel. Those in styles A, B, C add up to 2999999997.\n")
+}

@@ -1,7 +1,7 @@
 // Adds up the whole polling place. The sums are only printed: no verdict rests on them.
 import ./balance
 import ./counts { Counts, StyleId }
-import ./rules { Equation, Rules }
+import ./rules { Equation, Rules, Term }
 
 // The zero is only here because a spec has to cover every input: each style that's read has a value
 // for every figure.
@@ -28,19 +28,38 @@ pub spec fn has_canceling_gaps(equation: Equation, entered: Counts) -> Bool {
     and (any style in entered.styles { exact_gap(equation, style.values) < 0 })
 }
 
-pub spec fn hides_a_gap(equation: Equation, entered: Counts, sums: [Int]) -> Bool {
-  balance.exact_side(equation.left, sums) == balance.exact_side(equation.right, sums)
-    and any style in entered.styles { not balance.holds(equation, style) }
+// So a "holds" that's only true of the sums is never left without a warning.
+pub proof fn sums_hide_only_canceling_gaps(office: Rules, entered: Counts, equation: Equation) {
+  require equation.uses_only(office.figures.size)
+  require exact_gap(equation, exact_sums(office, entered)) == 0
+  require any style in entered.styles { not balance.holds(equation, style) }
+  claim has_canceling_gaps(equation, entered)
+
+  sides_add_up(office, entered, equation.left)
+  sides_add_up(office, entered, equation.right)
+  prove entered.styles.sum(style => exact_gap(equation, style.values)) == 0
 }
 
-// The styles in which the equation fails, if it holds of the sums all the same.
-pub fn hidden_gaps(equation: Equation, entered: Counts, sums: [Int]) -> List<StyleId> {
-  claim result.is_empty() == not hides_a_gap(equation, entered, sums)
+proof fn sides_add_up(office: Rules, entered: Counts, terms: [Term]) {
+  require rules.are_declared(terms, office.figures.size)
+  claim balance.exact_side(terms, exact_sums(office, entered))
+    == entered.styles.sum(style => balance.exact_side(terms, style.values))
+
+  if terms.size > 0 { sides_add_up(office, entered, terms[..terms.size - 1]) }
+}
+
+// The styles in which the equation fails, or none of them if their gaps all go the same way.
+pub fn canceling_styles(equation: Equation, entered: Counts) -> List<StyleId> {
+  claim every id, style in entered.styles {
+    result.has(id) == (has_canceling_gaps(equation, entered) and not balance.holds(equation, style))
+  }
+
+  claim result.is_empty() == not has_canceling_gaps(equation, entered)
 
   var found = List<StyleId>()
-  if balance.side_total(equation.left, sums) != balance.side_total(equation.right, sums) {
-    return found
-  }
+  has_surplus = entered.styles.any(style => balance.gap(equation, style) > 0)
+  has_shortage = entered.styles.any(style => balance.gap(equation, style) < 0)
+  if not has_surplus or not has_shortage { return found }
 
   for id, style in entered.styles {
     if balance.gap(equation, style) != 0 { found.push(id) }
