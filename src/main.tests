@@ -1423,3 +1423,168 @@ test "each equation gets its own warning, or none if its gaps go one way" with s
     """
   expect_run(office, entered, CommandResult { exit_code: 1, stdout }, "--totals")
 }
+
+test "a missorted ballot is still suspected after its piles are recounted" with scenarios {
+  entered = """
+    style: A
+    received: 200
+    checkins: 70
+    scanned: 60
+    voted: 59
+    emergency: 7
+    provisional: 3
+    spoiled: 0
+    unused: 130
+    style: B
+    received: 200
+    checkins: 70
+    scanned: 60
+    voted: 61
+    emergency: 7
+    provisional: 3
+    spoiled: 0
+    unused: 130
+    style: C
+    received: 200
+    checkins: 70
+    scanned: 60
+    voted: 60
+    emergency: 7
+    provisional: 3
+    spoiled: 0
+    unused: 130
+    note: 1 spoil in C
+    recount voted in A: 59
+    recount voted in B: 61
+    recount spoiled in C: 0
+    """
+  stdout = """
+    RECONCILIATION SHEET
+
+    STYLE A: NOT BALANCED
+      received     200  record      Ballots received
+      checkins      70  record      Voters checked in
+      scanned       60  record      Scanner total
+      voted         59  hand count  Ballot box (recounted)
+      emergency      7  hand count  Emergency bin
+      provisional    3  hand count  Provisional envelopes
+      spoiled        0  hand count  Spoiled ballots
+      unused       130  hand count  Unused ballots
+      spoil          0  notes       Ballot spoiled and replaced
+      walkout        0  notes       Voter left with a ballot
+
+      Supply: OFF BY 1
+           70 = received 200 - unused 130
+           69 = voted 59 + emergency 7 + provisional 3 + spoiled 0 + walkout 0
+      Voters: holds
+           70 = checkins 70
+           70 = scanned 60 + emergency 7 + provisional 3 + walkout 0
+      Scanner: OFF BY 1
+           60 = scanned 60
+           59 = voted 59
+      Spoils: holds
+            0 = spoiled 0
+            0 = spoil 0
+
+      Possible explanations, likeliest first:
+      1. UNCONFIRMED. This would leave no gap in styles A, B:
+         - Voted ballots were sorted into another style's pile (1 ballot)
+           If so, 'voted' in style A is 1 too low, and 'voted' in style B is 1 too
+           high.
+
+    STYLE B: NOT BALANCED
+      received     200  record      Ballots received
+      checkins      70  record      Voters checked in
+      scanned       60  record      Scanner total
+      voted         61  hand count  Ballot box (recounted)
+      emergency      7  hand count  Emergency bin
+      provisional    3  hand count  Provisional envelopes
+      spoiled        0  hand count  Spoiled ballots
+      unused       130  hand count  Unused ballots
+      spoil          0  notes       Ballot spoiled and replaced
+      walkout        0  notes       Voter left with a ballot
+
+      Supply: OFF BY 1
+           70 = received 200 - unused 130
+           71 = voted 61 + emergency 7 + provisional 3 + spoiled 0 + walkout 0
+      Voters: holds
+           70 = checkins 70
+           70 = scanned 60 + emergency 7 + provisional 3 + walkout 0
+      Scanner: OFF BY 1
+           60 = scanned 60
+           61 = voted 61
+      Spoils: holds
+            0 = spoiled 0
+            0 = spoil 0
+
+      Possible explanations, likeliest first:
+      1. UNCONFIRMED. This would leave no gap in styles A, B:
+         - Voted ballots were sorted into another style's pile (1 ballot)
+           If so, 'voted' in style A is 1 too low, and 'voted' in style B is 1 too
+           high.
+
+    STYLE C: NOT BALANCED
+      received     200  record      Ballots received
+      checkins      70  record      Voters checked in
+      scanned       60  record      Scanner total
+      voted         60  hand count  Ballot box
+      emergency      7  hand count  Emergency bin
+      provisional    3  hand count  Provisional envelopes
+      spoiled        0  hand count  Spoiled ballots (recounted)
+      unused       130  hand count  Unused ballots
+      spoil          1  notes       Ballot spoiled and replaced
+      walkout        0  notes       Voter left with a ballot
+
+      Supply: holds
+           70 = received 200 - unused 130
+           70 = voted 60 + emergency 7 + provisional 3 + spoiled 0 + walkout 0
+      Voters: holds
+           70 = checkins 70
+           70 = scanned 60 + emergency 7 + provisional 3 + walkout 0
+      Scanner: holds
+           60 = scanned 60
+           60 = voted 60
+      Spoils: OFF BY 1
+            0 = spoiled 0
+            1 = spoil 1
+
+      Possible explanations, likeliest first:
+      1. UNCONFIRMED. This would leave no gap in style C:
+         - A spoiled ballot was left among the unused ones (1 ballot)
+           If so, 'spoiled' in style C is 1 too low, and 'unused' in style C is 1
+           too high.
+           Fits the notes: Ballot spoiled and replaced
+
+    NOTES FROM THE DAY
+      - Ballot spoiled and replaced (1 ballot, style C)
+
+    RECOUNTS
+      - Ballot box, style A: 59, then 59 (agreed)
+      - Ballot box, style B: 61, then 61 (agreed)
+      - Spoiled ballots, style C: 0, then 0 (agreed)
+
+    RESULT: NOT BALANCED. Gaps remain in styles A, B, C.
+
+    PILES TO RECOUNT FIRST
+      1. Unused ballots, style C
+         Unconfirmed: A spoiled ballot was left among the unused ones
+      2. Spoiled ballots, style A
+         It's in 1 equation with a gap.
+      3. Spoiled ballots, style B
+         It's in 1 equation with a gap.
+      4. Provisional envelopes, style A
+         It's in 1 equation with a gap.
+      5. Provisional envelopes, style B
+         It's in 1 equation with a gap.
+      6. Emergency bin, style A
+         It's in 1 equation with a gap.
+      7. Emergency bin, style B
+         It's in 1 equation with a gap.
+      8. Unused ballots, style A
+         It's in 1 equation with a gap.
+      9. Unused ballots, style B
+         It's in 1 equation with a gap.
+
+    """
+  expect_run(example_rules, entered, CommandResult { exit_code: 1, stdout })
+}
