@@ -5,7 +5,7 @@ import ./counts_file
 import ./helpers { example_counts, example_office, example_rules, style_text }
 import ./made_up
 import ./recount
-import ./rules { Term }
+import ./rules { Mistake, Term }
 import ./rules_file
 
 fn add_errors(edit style: Style, errors: [Term], ballots: Count) {
@@ -52,6 +52,38 @@ test "after up to three known mistakes, each gap gets an explanation and a recou
     for finding in open {
       expect not finding.explanations.is_empty()
       expect piles.any(check => check.style == finding.style)
+    }
+  }
+}
+
+fn agree_some_piles(edit rng: Rng, office: Rules, edit day: Counts) {
+  for edit style in day.styles {
+    for id, figure in office.figures {
+      if figure.kind is :pile and rng.chance(0.5) { style.earlier[id] = [style.values[id]] }
+    }
+  }
+}
+
+// It takes ballots from one pile and puts them in another, so counting again changes nothing.
+fn is_sorting_mistake(office: Rules, mistake: Mistake) -> Bool {
+  errors = mistake.errors + mistake.other_errors
+  errors.all(error => office.figures[error.figure].kind is :pile)
+    and errors.count(error => error.sign is :plus) == errors.count(error => error.sign is :minus)
+}
+
+test "no recount rules out any of the example's sorting mistakes" (seed: Int) {
+  office = example_office()
+  var rng = random.new(seed)
+  for id, mistake in office.mistakes {
+    if not is_sorting_mistake(office, mistake) { continue }
+
+    var day = example_counts([busy_style("A"), busy_style("B")])
+    ballots = mistake.amounts[rng.below(mistake.amounts.size)].ballots_in(day.styles[0])
+    add_errors(edit day.styles[0], mistake.errors, ballots)
+    add_errors(edit day.styles[1], mistake.other_errors, ballots)
+    agree_some_piles(edit rng, office, edit day)
+    for finding in collect(office, day, 5) {
+      expect finding.explanations.any(found => found.guesses is [only] and only.mistake == id)
     }
   }
 }
@@ -235,11 +267,6 @@ test "slips among thousands of styles are explained in good time after recounts 
   var rng = random.new(seed)
   office = vote_center_rules(edit rng)
   var day = vote_center_counts(edit rng, 3_000)
-  for edit style in day.styles {
-    for id, figure in office.figures {
-      if figure.kind is :pile and rng.chance(0.5) { style.earlier[id] = [style.values[id]] }
-    }
-  }
-
+  agree_some_piles(edit rng, office, edit day)
   _ = collect(office, day, 5)
 }
