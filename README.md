@@ -25,6 +25,8 @@ PILES TO RECOUNT FIRST
 ```
 Recount, add a line such as `recount voted in 103: 37` to the counts, and run it again. A pile whose last two counts are equal is *agreed*, and isn't listed again. If gaps remain and no pile is left to list, the sheet says `NO PILE LEFT TO RECOUNT. Report any gap that remains.`
 
+If an explanation says that a ballot is in the wrong pile, look through the piles for the stray ballot, even those that are agreed. Counting again won't find it.
+
 If no pile of a style is left under suspicion, the others in its failing equations are listed, beginning with any where an error alone could explain the gaps.
 
 Each style shows its first five explanations, and `--all` shows the rest. Even then, a longer explanation is left out unless the notes fit it better than every shorter one, so what really happened may not be listed.
@@ -83,6 +85,8 @@ A `mistake` needs `too high` or `too low`, and its other lines are optional. Lis
 | `fits note` | The incident that makes it likelier |
 | `recount` | Piles that would show it, besides those that it leaves wrong |
 | `survives recount` | `yes` if a recount could make the mistake again, as with a missed pack. With `no`, which is the default, it's ruled out wherever it would leave an agreed pile wrong |
+
+An office should mark every sorting mistake with `survives recount: yes`, as the example rules do for a voted ballot in another style's pile and a spoiled one among the unused. The stray ballot is still there at a recount, so without that line the counts agree and the true explanation is ruled out.
 
 In a `ballots` line, a comma with a digit directly before it and exactly three digits directly after it is refused, since `1,250` or `50,100` could be one number or two. Write `1250` or `1, 250`. `1,2,10` is a list.
 

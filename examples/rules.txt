@@ -22,6 +22,7 @@ equation Scanner: scanned = voted
 equation Spoils: spoiled = spoil
 
 # The commonest mistakes come first, since that breaks ties between explanations.
+# A ballot in the wrong pile is still there at a recount, so each sorting mistake survives one.
 
 mistake: The ballot box was overcounted
   too high: voted
@@ -35,6 +36,7 @@ mistake: Voted ballots were sorted into another style's pile
   too low: voted
   too high in other style: voted
   ballots: 1, 2, 3
+  survives recount: yes
 
 mistake: The unused ballots were overcounted
   too high: unused
@@ -88,6 +90,7 @@ mistake: A spoiled ballot was left among the unused ones
   too low: spoiled
   too high: unused
   fits note: spoil
+  survives recount: yes
 
 mistake: A ballot was overlooked in the emergency bin
   too low: emergency

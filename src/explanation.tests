@@ -65,8 +65,14 @@ test "a mistake that leaves an agreed pile wrong is refused, in either of its st
     style_text("A", voted: 59) + style_text("B", voted: 61),
     guess("another style's pile", 1, 0, 1),
   )
-  expect not accepts([both, each("recount voted in A: 59", "recount voted in B: 61")], [misfiled])
-  expect accepts([both, "recount unused in A: 130", "recount scanned in B: 60"], [misfiled])
+  agreed = example_counts([both, each("recount voted in A: 59", "recount voted in B: 61")])
+  others_recounted = example_counts([both, "recount unused in A: 130", "recount scanned in B: 60"])
+  var office = example_office()
+  expect is_exact(office, agreed, [misfiled])
+
+  office.mistakes[misfiled.mistake].survives_recount = false
+  expect not is_exact(office, agreed, [misfiled])
+  expect is_exact(office, others_recounted, [misfiled])
 }
 
 test "it's refused even if another mistake would offset it" {
