@@ -1588,3 +1588,72 @@ test "a missorted ballot is still suspected after its piles are recounted" with 
     """
   expect_run(example_rules, entered, CommandResult { exit_code: 1, stdout })
 }
+
+test "a style is found despite invisible characters, and keeps its spelling" with scenarios {
+  office = """
+    style: 1\u{ad}01
+    style: 102
+    total scanned: Scanner total
+    pile voted: Ballot box
+    equation Scanner: scanned = voted
+    incident jam: Scanner jammed
+    """
+  entered = """
+    style: 101\u{200b}
+    scanned: 60
+    voted: 61
+    style: 102
+    scanned: 9
+    voted: 9
+    note: 1 jam in 101
+    note: 1 jam in 102 \u{200b}
+    recount voted in \u{2060}101: 60
+    """
+  stdout = """
+    RECONCILIATION SHEET
+
+    STYLE 101\u{200b}: BALANCED
+      scanned  60  record      Scanner total
+      voted    60  hand count  Ballot box (recounted)
+
+      Scanner: holds
+           60 = scanned 60
+           60 = voted 60
+
+    STYLE 102: BALANCED
+      scanned  9  record      Scanner total
+      voted    9  hand count  Ballot box
+
+      Scanner: holds
+            9 = scanned 9
+            9 = voted 9
+
+    NOTES FROM THE DAY
+      - Scanner jammed (1 ballot, style 101\u{200b})
+      - Scanner jammed (1 ballot, style 102)
+
+    RECOUNTS
+      - Ballot box, style 101\u{200b}: 61, then 60
+
+    RESULT: BALANCED. Every equation holds in every style.
+
+    """
+  expect_run(office, entered, CommandResult { exit_code: 0, stdout })
+}
+
+test "a style can't be entered again with a zero-width space" with scenarios {
+  expect_run(
+    scanner_rules,
+    "style: 101\nscanned: 60\nvoted: 60\nstyle: 101\u{200b}\nscanned: 60\nvoted: 60\n",
+    refused("counts, line 4: style 101\u{200b} is entered twice"),
+    "--totals",
+  )
+}
+
+test "a zero-width space isn't a style's name" with scenarios {
+  expect_run(
+    scanner_rules,
+    "style: A\nscanned: 1\nvoted: 1\nstyle: \u{200b}\nscanned: 60\nvoted: 60\n",
+    refused("counts, line 4: a style needs a name"),
+  )
+}
