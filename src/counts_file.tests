@@ -1,3 +1,4 @@
+import unicode
 import ./rules_file
 
 const office_text = """
@@ -163,4 +164,67 @@ test "a figure can be named 'recount' or 'in'" {
   text = "style: in\nin: 1\nRecount : 2\nrecount in in in: 3\nrecount recount in in: 4"
   style = parse(office, text).styles[0]
   expect style.values == [3, 4] and style.earlier.values() == [[1], [2]]
+}
+
+// The characters that Unicode calls default ignorable, less those that are printed as U+FFFD.
+fn invisible_chars() -> List<Char> {
+  List
+    .filled_by(0x110000, code => code)
+    .filter_map(code => Char.of(u32(code)))
+    .filter(c => unicode.is_default_ignorable(c) and not c.is_unsafe_to_print())
+}
+
+// What comes of each way to use a name, where the style is known by another spelling.
+fn outcomes(known: Str, typed: Str) -> List<Text> {
+  (first, again) = ("style: {known}\ngiven: 5\nvoted: 4\n", "style: {typed}\ngiven: 5\nvoted: 4\n")
+  [
+    outcome_of("style: {known}\nstyle: {typed}", first),
+    outcome_of("style: {known}", again),
+    outcome_of("", first + again),
+    outcome_of("", "{first}note: 1 fled in {typed}"),
+    outcome_of("", "{first}recount voted in {typed}: 5"),
+  ]
+}
+
+// Each style's values, or else the problem.
+fn outcome_of(listing: Str, text: Str) -> Text {
+  found = parse(rules_file.parse("{listing}\n{office_text}"), text) catch problem {
+    return "{problem.line else 0}: {problem.message}"
+  }
+
+  "{found.styles.map(style => style.values)}"
+}
+
+test "no invisible character makes one style into two, wherever it stands" {
+  set_time_limit(120s)
+  plain = "Caf\u{e9} 4"
+  for invisible in invisible_chars() {
+    // It's at each end, between spaces, and between a letter and its accent.
+    pasted = "* *C*AFE*\u{301} * 4** *".replace("*", "{invisible}")
+    for (known, typed) in [(plain, pasted), (pasted, plain)] {
+      expect outcomes(known, typed) == [
+        "2: style {typed} is listed twice",
+        "[[5, 4, 0, 0]]",
+        "4: style {typed} is entered twice",
+        "[[5, 4, 1, 0]]",
+        "[[5, 5, 0, 0]]",
+      ]
+    }
+  }
+}
+
+test "a name with only invisible characters is refused as an empty one is" {
+  expect outcomes("A", each("\u{200b}", "\u{ad} \u{feff}", "\u{3164}\u{e0100}"))
+    == outcomes("A", "")
+}
+
+test "direction marks, Turkish case and spaces still tell styles apart" {
+  (known, typed) =
+    each(("101", "101\u{200e}"), ("I\u{15f}\u{131}k", "I\u{15e}IK"), ("1 01", "1\u{200b}01"))
+  expect outcomes(known, typed).has("[[5, 4, 0, 0], [5, 4, 0, 0]]")
+}
+
+test "an invisible character still counts in a figure's name" {
+  expect refusal("{style_a}recount voted\u{200b} in A: 4")
+    == "4: the rules have no pile or total named 'voted\u{200b}'"
 }
