@@ -52,6 +52,11 @@ It exits with 0 if the sheet balances, 1 if it doesn't, 2 if a file or an option
 ## The two files
 Each line is `key: value`. Blank lines, and lines that begin with `#`, are skipped. Names, and words such as `all`, match whatever their case. The two samples below work together, and examples/ has a fuller pair. None of them is any jurisdiction's official procedure.
 
+A style's name matches as if its invisible characters hadn't been typed, in the rules' list, the counts, notes and recounts. Those are the ones that Unicode calls default ignorable, such as a zero-width space or a soft hyphen. The sheet keeps the counts' spelling. This has limits:
+- A character that the sheet prints as U+FFFD (�), such as a direction mark, is still part of the name.
+- Case follows Unicode's default rules and not Turkish ones, so `Işık` and `IŞIK` are two styles.
+- Invisible characters aren't ignored in a figure's name.
+
 ### Rules
 ```text
 style: 101

@@ -18,7 +18,13 @@ pub fn is_recount(line: Line) -> Bool {
 pub fn recount_names(line: Line) -> (Text, Text)? {
   words = line.key.words().list()
   if words.size < 4 or lines.name_key(words[2]) != "in" { return none }
-  (words[1], words[3..].join(" "))
+  (words[1], try style_name_of(words[3..]))
+}
+
+// Returns none if there's nothing to see in the words.
+fn style_name_of(words: [Str]) -> Text? {
+  name = words.join(" ")
+  if lines.style_name_key(name).is_empty() { none } else { name }
 }
 
 // A style whose figures are still being read.
@@ -42,9 +48,9 @@ fn parse_lines(office: Rules, all_lines: [Line]) -> Counts {
   claim if succeeds { entries.is_as_entered(office, all_lines, result) }
   claim if succeeds { entries.has_listed_styles(office, result) }
 
-  listed = Set.of(office.styles.map(name => lines.name_key(name)))
+  listed = Set.of(office.styles.map(name => lines.style_name_key(name)))
   prove every key in listed {
-    any name in office.styles { key == lines.name_key(name) }
+    any name in office.styles { key == lines.style_name_key(name) }
   }
 
   var found = Counts {}, drafts = List<Draft>(), style_ids = Map<Text, StyleId>()
@@ -56,15 +62,17 @@ fn parse_lines(office: Rules, all_lines: [Line]) -> Counts {
     }
 
     invariant every key, id in style_ids {
-      id < drafts.size and key == lines.name_key(drafts[id].heading.value)
+      id < drafts.size and key == lines.style_name_key(drafts[id].heading.value)
     }
 
     invariant every id, draft in drafts {
-      style_ids.get(lines.name_key(draft.heading.value)) is some(named) and named == id
+      style_ids.get(lines.style_name_key(draft.heading.value)) is some(named) and named == id
     }
 
     invariant office.styles.is_empty() or every draft in drafts {
-      any name in office.styles { lines.name_key(draft.heading.value) == lines.name_key(name) }
+      any name in office.styles {
+        lines.style_name_key(draft.heading.value) == lines.style_name_key(name)
+      }
     }
 
     match keyword(line) {
@@ -86,7 +94,8 @@ fn parse_lines(office: Rules, all_lines: [Line]) -> Counts {
   }
 
   found.styles = drafts.map(draft => finish_style(office, draft))
-  if office.styles.first_where(name => not style_ids.has(lines.name_key(name))) is some(missing) {
+  if office.styles.first_where(name => not style_ids.has(lines.style_name_key(name)))
+      is some(missing) {
     fail Problem {
       line: none,
       message: "style {missing} is listed in the rules, but has no counts",
@@ -105,9 +114,11 @@ fn parse_lines(office: Rules, all_lines: [Line]) -> Counts {
 
 // Each style is found by its own name, and by no other.
 spec fn is_index_of(style_ids: Map<Text, StyleId>, styles: [Style]) -> Bool {
-  (every key, id in style_ids { id < styles.size and key == lines.name_key(styles[id].name) })
+  (every key, id in style_ids {
+    id < styles.size and key == lines.style_name_key(styles[id].name)
+  })
     and every id, style in styles {
-      style_ids.get(lines.name_key(style.name)) is some(named) and named == id
+      style_ids.get(lines.style_name_key(style.name)) is some(named) and named == id
     }
 }
 
@@ -236,12 +247,14 @@ fn parse_note(office: Rules, style_ids: Map<Text, StyleId>, line: Line) -> Note 
     return Note { incident, ballots, style: none, text }
   }
 
-  if words.size == 3 or not words[2].equals_no_case_ascii("in") { fail malformed }
-  Note { incident, ballots, style: find_style(style_ids, line, words[3..].join(" ")), text }
+  if not words[2].equals_no_case_ascii("in") { fail malformed }
+  style_name = style_name_of(words[3..]) else fail malformed
+  Note { incident, ballots, style: find_style(style_ids, line, style_name), text }
 }
 
 fn find_style(style_ids: Map<Text, StyleId>, line: Line, name: Str) -> StyleId {
-  style_ids.get(lines.name_key(name)) else fail line.problem("there's no style named '{name}'")
+  style_ids.get(lines.style_name_key(name))
+    else fail line.problem("there's no style named '{name}'")
 }
 
 fn add_note(edit found: Counts, line: Line, take note: Note) {

@@ -12,10 +12,14 @@ pub spec fn headings(all_lines: [Line]) -> [Line] {
 pub spec fn has_listed_styles(office: Rules, entered: Counts) -> Bool {
   office.styles.is_empty()
     or ((every name in office.styles {
-      any style in entered.styles { lines.name_key(style.name) == lines.name_key(name) }
+      any style in entered.styles {
+        lines.style_name_key(style.name) == lines.style_name_key(name)
+      }
     })
       and (every style in entered.styles {
-        any name in office.styles { lines.name_key(style.name) == lines.name_key(name) }
+        any name in office.styles {
+          lines.style_name_key(style.name) == lines.style_name_key(name)
+        }
       }))
 }
 
@@ -47,7 +51,7 @@ pub spec fn noted(notes: [Note], style: Int, incident: Int) -> Int {
 pub spec fn is_recount_of(office: Rules, line: Line, style: Str, figure: Int) -> Bool {
   is_recount(line)
     and recount_names(line) is some((figure_name, style_name))
-    and lines.name_key(style_name) == lines.name_key(style)
+    and lines.style_name_key(style_name) == lines.style_name_key(style)
     and office.find_figure(figure_name) is some(named)
     and named == figure
 }
@@ -97,7 +101,9 @@ pub spec fn names_a_count(office: Rules, line: Line, styles: [Style]) -> Bool {
     and office.find_figure(figure_name) is some(id)
     and office.figures.get(id) is some(figure)
     and figure.kind is not :incident
-    and any style in styles { lines.name_key(style.name) == lines.name_key(style_name) }
+    and any style in styles {
+      lines.style_name_key(style.name) == lines.style_name_key(style_name)
+    }
 }
 
 // No recount is dropped for want of a place.

@@ -46,9 +46,16 @@ fn with_line_feeds(take text: Text) -> Text {
 // Names match whatever their case.
 pub fn name_key(name: Str) -> Text { unicode.name_key(name) }
 
+// A style's name also matches as if its invisible characters hadn't been typed. Direction marks
+// still count, since `split` has made them visible.
+pub fn style_name_key(name: Str) -> Text {
+  visible = unicode.split_where(name, c => unicode.is_default_ignorable(c)).join("")
+  name_key(unicode.words(visible).join(" "))
+}
+
 // The key for the name on a `style:` line.
 pub fn Line.style_key(self) -> Text {
-  key = name_key(@value)
+  key = style_name_key(@value)
   if key.is_empty() { fail @problem("a style needs a name") }
   if @value.has(':') { fail @problem("a style's name can't contain a colon") }
   key
