@@ -47,3 +47,19 @@ mistake: Emergency ballots were sorted into another style's pile
   too high in other style: emergency
   ballots: 1, 2, 3
 END
+
+# Every style but A has a note that the mistake fits.
+spoiled_counts() {
+  style A 70 7 3 2 130
+  style B 70 7 3 0 129
+  echo 'note: 1 spoil in B'
+  for name in $(seq "$1"); do style "$name" 70 7 3 1 129; echo "note: 1 spoil in $name"; done
+}
+
+expect_sheets spoiled <<END
+mistake: Spoiled ballots were sorted into another style's pile
+  too low: spoiled
+  too high in other style: spoiled
+  ballots: 1, 2
+  fits note: spoil
+END
