@@ -1,0 +1,85 @@
+// A vote center has thousands of styles that balance. Those that are in no explanation mustn't keep
+// anyone waiting, whether it's their piles, their notes or their recounts that keep them out.
+import random { Rng }
+import ./counts_file
+import ./findings { Finding }
+import ./helpers { example_rules }
+import ./rules { Rules }
+import ./rules_file
+
+const piles: List<Text> = ["voted", "emergency", "provisional", "spoiled", "unused"]
+
+// The example's rules, with more ways for a ballot to end up in another style.
+fn missorting_rules(edit rng: Rng) -> Rules {
+  var text = "{example_rules}"
+  for pile in rng.sample(piles[1..], 1 + rng.below(2)) {
+    text.add("mistake: Missorted\ntoo low: {pile}\ntoo high in other style: {pile}\n")
+    text.add("ballots: 1, 2, 3\n")
+    if rng.chance(0.6) { text.add("fits note: {["spoil", "jam"][rng.below(2)]}\n") }
+  }
+
+  var office = rules_file.parse(text)
+  for edit mistake in office.mistakes {
+    if rng.chance(0.5) { mistake.survives_recount = false }
+  }
+
+  office
+}
+
+// The seed chooses the small piles, the notes and the recounts. The box grows with the style's id,
+// so no two styles have the same counts.
+fn style_text(seed: Int, id: Int, slips: Int) -> Text {
+  var rng = random.new(seed)
+  var counts = [60 + id, rng.below(4), rng.below(4), rng.below(3), 130]
+  var text = """
+    style: {id}
+    received: {counts.sum()}
+    checkins: {counts[..3].sum()}
+    scanned: {counts[0]}
+    note: {counts[3]} spoil in {id}
+    note: {rng.below(2)} jam in {id}
+
+    """
+  for _ in 0..slips {
+    edit count = counts[rng.below(piles.size)]
+    count = (count + rng.below(7) - 3).abs()
+  }
+
+  for at, pile in piles {
+    text.add("{pile}: {counts[at]}\n")
+    if rng.chance(0.3) { text.add("recount {pile} in {id}: {counts[at]}\n") }
+  }
+
+  text
+}
+
+const few = 4
+
+// The first few styles have up to two slips. The crowd that follows them balances, and is of two
+// sorts.
+fn findings_among(seed: Int, crowd: Size) -> List<Finding> {
+  var rng = random.new(seed), text = ""
+  office = missorting_rules(edit rng)
+  for id in 0..few { text.add(style_text(rng.below(1_000_000), id, rng.below(3))) }
+
+  sorts = [rng.below(1_000_000), rng.below(1_000_000)]
+  for id in few..few + crowd { text.add(style_text(sorts[id % 2], id, slips: 0)) }
+  findings.collect(office, counts_file.parse(office, text), none)
+}
+
+// Returns false if the crowd is in some explanation, since thousands could then be in millions.
+fn check_crowded_day(seed: Int) -> Bool {
+  // Three of each sort are as many as an explanation could name.
+  expected = findings_among(seed, crowd: 6)
+  found = expected.flat_map(finding => finding.explanations)
+  if found.any(one => one.styles().any(style => style >= few)) { return false }
+
+  expect findings_among(seed, crowd: 3_000) == expected
+  true
+}
+
+// The time limit is the check. A search that goes through every pair of styles takes minutes.
+test "styles that are in no explanation change nothing, and take little time" (seed: Int) {
+  set_time_limit(30s)
+  _ = check_crowded_day(seed)
+}
