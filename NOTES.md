@@ -18,6 +18,7 @@ None.
 12. The rest of the sheet, and the exit code, are the same with `--totals` as without it.
 13. Under ALL STYLES, an equation gets a warning exactly when a surplus in one style cancels a shortage in another, wholly or in part.
 14. An invisible character never makes one style into two.
+15. No explanation is lost or moved to save time.
 
 ## Other rules
 - The election office supplies the equations and the known mistakes, in a rules file. None are built in.

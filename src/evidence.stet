@@ -2,6 +2,7 @@
 // confirms it.
 import ./counts { Counts, StyleId }
 import ./explanation { Guess }
+import ./moves { Role }
 import ./rules { FigureId, Rules }
 
 // The notes are added up once, since the search consults them at every step.
@@ -25,10 +26,19 @@ pub fn Evidence.new(office: Rules, entered: Counts) -> Evidence {
   Evidence { office, in_any_style, by_style }
 }
 
-// The styles that have a note of their own that fits a mistake.
-pub fn Evidence.styles_with_notes(self, mistake: Size) -> List<StyleId> {
-  incident = @office.mistakes[mistake].incident else return []
-  @by_style[incident].keys()
+// For each role, the ballots in the style's own notes that fit it, up to as many as all the roles
+// could use. Styles for which these are equal are alike to `fits_notes`.
+pub fn Evidence.usable(self, style: StyleId, roles: [Role]) -> List<Int> {
+  roles.map(role => {
+    incident = @office.mistakes[role.mistake].incident else return 0
+    needed = roles.sum(other => if @office.mistakes[other.mistake].incident == some(incident) {
+      Int(other.ballots)
+    } else {
+      0
+    })
+
+    min(@noted(incident, style), needed)
+  })
 }
 
 // Says for each guess whether the notes cover it. A noted ballot can only be used once, so one jam

@@ -19,7 +19,7 @@ pub fn collect(office: Rules, entered: Counts, limit: Size?) -> List<Finding> {
     }
   }
 
-  searcher = Search.new(office, entered)
+  var searcher = Search.new(office, entered)
   var findings = List<Finding>()
   for style in balance.unbalanced_styles(office, entered) {
     found = searcher.explain(style)

@@ -138,7 +138,7 @@ fn compare_with_model(office: Rules, entered: Counts) -> List<List<Guess>> {
     styles.all(id => not involves(guesses, id) or balances_without(office, entered, guesses, id))
   })
 
-  searcher = Search.new(office, entered)
+  var searcher = Search.new(office, entered)
   for style in styles {
     if balances_without(office, entered, [], style) { continue }
     candidates = exact.filter(guesses => involves(guesses, style)).map(guesses => {

@@ -11,36 +11,44 @@ pub fn subtract(gaps: [Int], effect: [Int]) -> Gaps {
   List.filled_by(gaps.size, at => gaps[at] - effect[at])
 }
 
-// A mistake of a certain size, as one style sees it. A mistake between two styles makes two moves,
-// since this style may be either of them, unless it does the same to both.
-pub data Move {
-  mistake: Size,
-  ballots: Count,
-  may_fit_notes: Bool,
-  effect: Gaps,
-  partner_effect: Gaps? = none,
-  is_other_style: Bool = false,
+// The part that a style plays in a mistake of a certain size.
+pub data Role { mistake: Size, ballots: Count, is_other_style: Bool }
+
+pub fn Role.errors(self, office: Rules) -> [Term] {
+  office.mistakes[@mistake].errors_as(@is_other_style)
 }
 
-// The part that a style plays in a mistake.
-pub data Role { mistake: Size, is_other_style: Bool }
+// Whether the mistake can be of this size in the style, and its recounts leave the role possible.
+pub fn Role.is_open_to(self, office: Rules, style: Style) -> Bool {
+  office.mistakes[@mistake].amounts.any(amount => amount.ballots_in(style) == @ballots)
+    and not office.is_ruled_out(@mistake, style, @is_other_style)
+}
 
-pub fn Move.role(self) -> Role { Role { mistake: @mistake, is_other_style: @is_other_style } }
-
-pub fn Move.partner_role(self) -> Role { Role { ..@role(), is_other_style: not @is_other_style } }
-
-// The roles that recounts have ruled out for every one of these styles.
-pub fn ruled_out_roles(office: Rules, entered: Counts, styles: [StyleId]) -> List<Role> {
-  var roles = List<Role>()
-  for mistake in 0..office.mistakes.size {
-    for is_other_style in [false, true] {
-      if styles.all(id => office.is_ruled_out(mistake, entered.styles[id], is_other_style)) {
-        roles.push(Role { mistake, is_other_style })
-      }
+// How much too high these roles together leave each of a style's figures.
+pub fn excess(office: Rules, roles: [Role]) -> List<Int> {
+  var by_figure = List.filled(office.figures.size, 0)
+  for role in roles {
+    for error in role.errors(office) {
+      by_figure[error.figure] += if error.sign is :plus { Int(role.ballots) } else { -role.ballots }
     }
   }
 
-  roles
+  by_figure
+}
+
+// A role, and what it does to the gaps. A mistake between two styles makes two moves, since this
+// style may be either of them, unless it does the same to both.
+pub data Move { role: Role, may_fit_notes: Bool, effect: Gaps, partner_effect: Gaps? }
+
+fn Move.new(office: Rules, role: Role, noted: [Int]) -> Move {
+  mistake = office.mistakes[role.mistake]
+  partner = Role { ..role, is_other_style: not role.is_other_style }
+  Move {
+    role,
+    may_fit_notes: mistake.incident is some(incident) and role.ballots <= noted[incident],
+    effect: effect_of(office, role),
+    partner_effect: if mistake.has_two_styles() { effect_of(office, partner) } else { none },
+  }
 }
 
 // How many mistakes without a note this move adds, at the least.
@@ -50,40 +58,25 @@ pub fn Move.unnoted(self) -> Int {
 
 pub type Moves { pub readonly all: List<Move>, effects: Set<Gaps> }
 
-// Leaves out the moves that the style's own recounts rule out. `noted` has the number of ballots in
-// the whole day's notes of each incident.
-pub fn Moves.new(office: Rules, style: Style, noted: [Int]) -> Moves {
-  var all = List<Move>()
-  for id, mistake in office.mistakes {
-    for ballots in Set.of(mistake.amounts.map(amount => amount.ballots_in(style))) {
-      if ballots == 0 { continue }  // All of an empty pile is no mistake.
-      effect = effect_of(office, mistake.errors, ballots)
-      may_fit_notes = mistake.incident is some(incident) and ballots <= noted[incident]
-      move = Move { mistake: id, ballots, may_fit_notes, effect }
-      if mistake.has_two_styles() {
-        other = effect_of(office, mistake.other_errors, ballots)
-        all.push(Move { ..move, partner_effect: other })
-        if not mistake.is_symmetric() {
-          all.push(Move { ..move, effect: other, partner_effect: effect, is_other_style: true })
+// Every move that's open to any of these styles. `noted` has the number of ballots in the whole
+// day's notes of each incident.
+pub fn Moves.new(office: Rules, entered: Counts, styles: [StyleId], noted: [Int]) -> Moves {
+  var roles = Set<Role>()
+  for mistake, known in office.mistakes {
+    for is_other_style in [false, true] {
+      if is_other_style and (not known.has_two_styles() or known.is_symmetric()) { continue }
+      for id in styles {
+        if office.is_ruled_out(mistake, entered.styles[id], is_other_style) { continue }
+        for amount in known.amounts {
+          ballots = amount.ballots_in(entered.styles[id])
+          if ballots == 0 { continue }  // All of an empty pile is no mistake.
+          roles.add(Role { mistake, ballots, is_other_style })
         }
-      } else {
-        all.push(move)
       }
     }
   }
 
-  all.retain(move => not office.is_ruled_out(move.mistake, style, move.is_other_style))
-  Moves.of(all)
-}
-
-// Every move that any of the styles has.
-pub fn Moves.union(by_style: [Moves]) -> Moves {
-  var all = Set<Move>()
-  for one in by_style { all.extend(one.all) }
-  Moves.of(all.keys())
-}
-
-fn Moves.of(take all: List<Move>) -> Moves {
+  all = roles.map(role => Move.new(office, role, noted))
   Moves { effects: Set.of(all.map(move => move.effect)), all }
 }
 
@@ -96,8 +89,9 @@ pub fn Moves.can_close(self, gaps: Gaps, count: Int) -> Bool {
   })
 }
 
-fn effect_of(office: Rules, errors: [Term], ballots: Count) -> Gaps {
-  office.equations.map(equation => ballots * errors.sum(error => direction(equation, error)))
+fn effect_of(office: Rules, role: Role) -> Gaps {
+  errors = role.errors(office)
+  office.equations.map(equation => role.ballots * errors.sum(error => direction(equation, error)))
 }
 
 // How an equation's gap changes when a figure is wrong by one ballot.
