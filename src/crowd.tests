@@ -83,3 +83,13 @@ test "styles that are in no explanation change nothing, and take little time" (s
   set_time_limit(30s)
   _ = check_crowded_day(seed)
 }
+
+test "on many of those days, the crowd is in no explanation" {
+  set_time_limit(120s)
+  expect List.filled_by(20, seed => seed).count(seed => check_crowded_day(seed)) >= 5
+}
+
+test "a day whose crowd could pass ballots along to no avail takes little time" {
+  set_time_limit(30s)
+  expect check_crowded_day(196_673_584)
+}

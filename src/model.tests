@@ -2,9 +2,11 @@
 // The model shares only the data types with the program.
 import random
 import ./counts { Counts, Note }
+import ./counts_file
 import ./explanation { Guess }
 import ./made_up { random_counts, random_rules }
 import ./rules { Rules, Term }
+import ./rules_file
 import ./search { Search }
 
 fn every_guess(office: Rules, entered: Counts) -> List<Guess> {
@@ -218,4 +220,41 @@ test "the made-up recounts both take explanations away and bring others to light
   changes = List.filled_by(6_000, seed => compare_after_recounts(seed))
   expect changes.count(((gone, _)) => not gone.is_empty()) >= 100
   expect changes.count(((_, new)) => not new.is_empty()) >= 30
+}
+
+// The styles have few different gaps, so it's mostly their notes that set them apart. Returns the
+// explanations that were compared.
+fn compare_with_many_notes(seed: Int) -> List<List<Guess>> {
+  office = rules_file.parse("""
+    total scanned: Scanner total
+    pile voted: Ballot box
+    incident jam: Scanner jammed
+    equation Scanner: scanned = voted
+    mistake: Misfiled
+      too low: voted
+      too high in other style: voted
+      fits note: jam
+    mistake: Scanned twice
+      too high: scanned
+      ballots: 1, 2
+      fits note: jam
+    """)
+  var rng = random.new(seed), text = ""
+  if rng.chance(0.2) { text.add("note: 1 jam\n") }
+  for id in 0..4 {
+    text.add("style: {id}\nscanned: 3\nvoted: {[1, 2, 3, 3, 3, 4][rng.below(6)]}\n")
+    if rng.chance(0.6) { text.add("note: {1 + rng.below(4)} jam in {id}\n") }
+  }
+
+  compare_with_model(office, counts_file.parse(office, text))
+}
+
+test "styles with the same gaps are told apart by their notes" (seed: Int) {
+  _ = compare_with_many_notes(seed)
+}
+
+test "the days with many notes reach explanations of every length" {
+  set_time_limit(120s)
+  found = List.filled_by(300, seed => seed).flat_map(seed => compare_with_many_notes(seed))
+  for length in 1..=3 { expect found.count(guesses => guesses.size == length) >= 50 }
 }
