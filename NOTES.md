@@ -17,7 +17,7 @@ None.
 11. Each figure under ALL STYLES is exactly the sum of that figure in the styles' tables.
 12. The rest of the sheet, and the exit code, are the same with `--totals` as without it.
 13. Under ALL STYLES, an equation gets a warning exactly when a surplus in one style cancels a shortage in another, wholly or in part.
-14. An invisible character never makes one style into two.
+14. An invisible character never makes one style into two. README.md says which those are.
 15. No explanation is lost or moved to save time.
 
 ## Other rules

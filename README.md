@@ -141,11 +141,13 @@ A total is never agreed, since a wrong tape reads the same twice.
 **Checked on every run:** each explanation goes through that check before it reaches the sheet. If one failed, the program would stop without printing a sheet. The runtime also lets the program read only its two files, and write to none.
 
 **Only tested:**
-- Reading the rest of the rules file, each note and the names in a recount, splitting a file into lines, matching names, which problem a refusal names, and that a valid file is accepted.
+- Reading the rest of the rules file, each note and the names in a recount, splitting a file into lines, matching names (tried with every invisible character), which problem a refusal names, and that a valid file is accepted.
 - The rest of the sheet: that it has no second verdict, shows every earlier count and which piles are agreed, names the right piles to recount, names a mistake only after its label, and has the right working, notes and words for each explanation. The tests read back the sheets of made-up rules and counts, and undo each printed explanation to see that it balances.
 - That `--totals` adds its section and changes nothing else on the sheet, and that the section isn't there without it. Also that section's working, its `(recounted)` marks, a warning's words, styles and number, and that there's no needless warning.
 - That the search misses no explanation that it should offer (NOTES.md says which), even where a mistake has only one way round or others are ruled out, that it repeats none, and their order. It's compared with a model that tries every combination, and has to explain days with planted mistakes.
 - Which other piles and records are listed, their order, and whether an error in one alone could explain the gaps. These are compared with a plain model.
 
 ## Speed
-With the example rules, 1,000 styles with 100 small slips take about a tenth of a second, and 3,000 styles with 200 take up to 2 seconds. The slow case is a style with a great many explanations, since all are found and counted even if only five are shown. If one style could have traded ballots with any three of 100 others, that takes 2 seconds. With 300 others there are over four million explanations, which take about 50 seconds and 1.6 GB.
+With the example rules, 1,000 styles with 100 small slips take under a tenth of a second, and 3,000 styles with 200 take up to 2 seconds. Styles that balance and are in no explanation add little, even with recounts, a note in each, and rules that let ballots stray between them: a few slips among 3,000 such styles take about a tenth of a second.
+
+The slow case is a style with a great many explanations, since all are found and counted even if only five are shown. If one style could have traded ballots with any three of 100 others, that takes 2 seconds. With 300 others there are over four million explanations, which take about 50 seconds and 1.6 GB.
