@@ -7,7 +7,7 @@ A command that squares poll workers' hand counts with the check-in and scanner t
 stet build -o tmp/closing
 tmp/closing examples/rules.txt examples/counts.txt
 ```
-The election office supplies the first file, and the poll workers write the second. Among the figures and the working, the sheet says:
+The election office supplies the first file, since no equation or mistake is built in, and the poll workers write the second. Among the figures and the working, the sheet says:
 ```text
 STYLE 101: NOT BALANCED
   ...
@@ -111,7 +111,7 @@ note: 1 walkout in 101: left at 2:15 pm
 note: 1 jam
 remark: The power was off from 4:05 to 4:20 pm.
 ```
-Each `style` needs every pile and total, in digits alone. A `note` has a number of ballots and an incident, then `in STYLE` if the style is known, and then any details after a colon. It has to name its style if the incident is in an equation. `place` and `remark` are optional, and are only printed.
+Each `style` needs every pile and total, in digits alone. A `note` has a number of ballots and an incident, then `in STYLE` if the style is known, and then any details after a colon. It has to name its style if the incident is in an equation. Any other note can't close a gap, and only moves the explanations that it fits up the list. `place` and `remark` are optional, and are only printed.
 
 A `recount` is a new count of a pile, or a new reading of a total. Leave the first count as it is. Recounts can stand anywhere, and follow the first count in the file's order. The last count is the one that's used everywhere. Its row ends with `(recounted)`, and the sheet gives the whole trail:
 ```text
@@ -119,6 +119,11 @@ RECOUNTS
   - Ballot box, style 101: 310, then 311, then 311 (agreed)
 ```
 A total is never agreed, since a wrong tape reads the same twice.
+
+## Limits
+- A count, or a style's notes of one incident, can be at most 999,999,999. A sum under ALL STYLES can be larger, and is shown in full.
+- An equation has no constants, and a figure appears in it at most once.
+- Separate explanations may rely on the same note. One jam that names no style can be offered as support in several styles, though it happened in only one.
 
 ## What's proved, and what isn't
 **Proved:**
