@@ -1,0 +1,17 @@
+// Small rules files that the tests of several subjects build on.
+
+pub const scanner_rules = """
+  total scanned: Scanner total
+  pile voted: Ballot box
+  equation Scanner: scanned = voted
+
+  """
+
+pub const overcount_rules = """
+  total scanned: Scanner total
+  pile voted: Ballot box
+  equation Scanner: scanned = voted
+  mistake: The ballot box was overcounted
+    too high: voted
+    ballots: 1, 2
+  """
