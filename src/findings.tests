@@ -7,6 +7,7 @@ import ./made_up
 import ./recount
 import ./rules { Mistake, Term }
 import ./rules_file
+import ./sample_rules { scanner_rules }
 
 fn add_errors(edit style: Style, errors: [Term], ballots: Count) {
   for error in errors {
@@ -249,9 +250,7 @@ test "a few slips among thousands of styles are explained in good time" (seed: I
 test "a trade that a recount rules out isn't tried through every pair of other styles" {
   set_time_limit(30s)
   office = rules_file.parse("""
-    total scanned: Scanner total
-    pile voted: Ballot box
-    equation Scanner: scanned = voted
+    {scanner_rules}
     mistake: Misfiled
       too low: voted
       too high in other style: voted

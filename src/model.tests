@@ -7,6 +7,7 @@ import ./explanation { Guess }
 import ./made_up { random_counts, random_rules }
 import ./rules { Rules, Term }
 import ./rules_file
+import ./sample_rules { scanner_rules }
 import ./search { Search }
 
 fn every_guess(office: Rules, entered: Counts) -> List<Guess> {
@@ -226,10 +227,8 @@ test "the made-up recounts both take explanations away and bring others to light
 // explanations that were compared.
 fn compare_with_many_notes(seed: Int) -> List<List<Guess>> {
   office = rules_file.parse("""
-    total scanned: Scanner total
-    pile voted: Ballot box
+    {scanner_rules}
     incident jam: Scanner jammed
-    equation Scanner: scanned = voted
     mistake: Misfiled
       too low: voted
       too high in other style: voted

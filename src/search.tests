@@ -1,6 +1,7 @@
 import ./counts_file
 import ./helpers { example_counts, example_office, guess, style_text }
 import ./rules_file
+import ./sample_rules { scanner_rules }
 
 // Explains the first style.
 fn explanations(parts: [Text]) -> List<List<Guess>> {
@@ -85,9 +86,7 @@ fn explanations_under(rules_text: Str, counts_text: Str) -> List<List<Guess>> {
 
 test "a pile may have gained more ballots than were entered, if it was undercounted too" {
   office = """
-    total scanned: Scanner total
-    pile voted: Ballot box
-    equation Scanner: scanned = voted
+    {scanner_rules}
     mistake: Misfiled
       too low: voted
       too high in other style: voted
@@ -134,11 +133,9 @@ test "all of an empty pile isn't offered as a mistake" {
 
 test "a longer explanation may use up every noted ballot" {
   office = """
-    total scanned: Scanner total
-    pile voted: Ballot box
+    {scanner_rules}
     incident jam: Scanner jammed
     incident outage: Power lost
-    equation Scanner: scanned = voted
     mistake: Overcounted
       too high: voted
       ballots: 3

@@ -2,6 +2,7 @@
 import server/scenarios { CommandResult, run_command, write_file }
 import ../helpers { style_text }
 import ../main { expect_run, with_tool }
+import ../sample_rules { scanner_rules }
 
 test "explanations past the fifth are counted, and --all lists them" with scenarios {
   with_tool(() => {
@@ -16,9 +17,7 @@ test "explanations past the fifth are counted, and --all lists them" with scenar
 }
 
 const stuck_together_rules = """
-  total scanned: Scanner total
-  pile voted: Ballot box
-  equation Scanner: scanned = voted
+  {scanner_rules}
   mistake: Two ballots stuck together, and neither was read
     too low: scanned
     too low in other style: scanned

@@ -1,7 +1,7 @@
 // The office's list of styles, and how the names of styles and figures are matched.
 import server/scenarios { CommandResult }
 import ../main { expect_run, refused }
-import ./sample_rules { scanner_rules }
+import ../sample_rules { scanner_rules }
 
 test "a style that's left out of the counts is missed" with scenarios {
   expect_run(
@@ -22,9 +22,7 @@ test "a style that the rules don't list is refused" with scenarios {
 test "listed styles keep the counts' order and spelling" with scenarios {
   office = """
     style: Ward 4, Dem
-    total scanned: Scanner total
-    pile voted: Ballot box
-    equation Scanner: scanned = voted
+    {scanner_rules}
     mistake: The ballot box was overcounted
       too high: voted
       ballots: 1,2,10, 250
@@ -76,9 +74,7 @@ test "a style is found despite invisible characters, and keeps its spelling" wit
   office = """
     style: 1\u{ad}01
     style: 102
-    total scanned: Scanner total
-    pile voted: Ballot box
-    equation Scanner: scanned = voted
+    {scanner_rules}
     incident jam: Scanner jammed
     """
   entered = """
@@ -143,9 +139,7 @@ test "a zero-width space isn't a style's name" with scenarios {
 
 test "a figure can be named in Hindi" with scenarios {
   office = """
-    total scanned: Scanner total
-    pile voted: Ballot box
-    equation Scanner: scanned = voted
+    {scanner_rules}
     incident रुकावट: Scanner jammed
     mistake: The whole box was scanned again
       too high: scanned

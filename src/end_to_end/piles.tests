@@ -1,19 +1,21 @@
 // Which piles the sheet says to recount.
 import server/scenarios { CommandResult }
 import ../main { expect_run }
+import ../sample_rules { overcount_rules }
+
+const three_pile_rules = """
+  total received: Ballots received
+  total scanned: Scanner total
+  pile voted: Ballot box
+  pile spoiled: Spoiled ballots
+  pile unused: Unused ballots
+  incident spoil: Ballot spoiled
+  equation Supply: received - unused = voted + spoiled
+  equation Scanner: scanned = voted
+  equation Spoils: spoiled = spoil
+  """
 
 test "a mistyped pile comes first, since it alone could explain the gaps" with scenarios {
-  office = """
-    total received: Ballots received
-    total scanned: Scanner total
-    pile voted: Ballot box
-    pile spoiled: Spoiled ballots
-    pile unused: Unused ballots
-    incident spoil: Ballot spoiled
-    equation Supply: received - unused = voted + spoiled
-    equation Scanner: scanned = voted
-    equation Spoils: spoiled = spoil
-    """
   entered = """
     style: A
     received: 200
@@ -60,20 +62,12 @@ test "a mistyped pile comes first, since it alone could explain the gaps" with s
          Unconfirmed: An error here alone could explain the gaps
 
     """
-  expect_run(office, entered, CommandResult { exit_code: 1, stdout })
+  expect_run(three_pile_rules, entered, CommandResult { exit_code: 1, stdout })
 }
 
 test "a missed pack is still suspected, but its agreed pile isn't listed" with scenarios {
   office = """
-    total received: Ballots received
-    total scanned: Scanner total
-    pile voted: Ballot box
-    pile spoiled: Spoiled ballots
-    pile unused: Unused ballots
-    incident spoil: Ballot spoiled
-    equation Supply: received - unused = voted + spoiled
-    equation Scanner: scanned = voted
-    equation Spoils: spoiled = spoil
+    {three_pile_rules}
     mistake: The unused ballots were undercounted
       too low: unused
       ballots: 50
@@ -135,12 +129,7 @@ test "a missed pack is still suspected, but its agreed pile isn't listed" with s
 
 test "once the only pile is agreed, none is left to recount" with scenarios {
   office = """
-    total scanned: Scanner total
-    pile voted: Ballot box
-    equation Scanner: scanned = voted
-    mistake: The ballot box was overcounted
-      too high: voted
-      ballots: 1, 2
+    {overcount_rules}
     mistake: A ballot fell in without being scanned
       too low: scanned
       recount: voted

@@ -2,7 +2,7 @@
 import server/scenarios { run_command, write_file }
 import ../helpers { style_text }
 import ../main { expect_run, refused, with_tool }
-import ./sample_rules { scanner_rules }
+import ../sample_rules { scanner_rules }
 
 test "a note below a pasted remark still counts" with scenarios {
   with_tool(() => {
@@ -13,14 +13,8 @@ test "a note below a pasted remark still counts" with scenarios {
 }
 
 test "a pile that's in no equation gets no sheet" with scenarios {
-  office = """
-    total scanned: Scanner total
-    pile voted: Ballot box
-    pile emergency: Emergency bin
-    equation Scanner: scanned = voted
-    """
   expect_run(
-    office,
+    scanner_rules.replace("equation", "pile emergency: Emergency bin\nequation"),
     "style: A\nscanned: 10\nvoted: 10\nemergency: 40\n",
     refused("rules, line 3: 'emergency' is in no equation, so nothing would check it"),
   )
@@ -29,7 +23,7 @@ test "a pile that's in no equation gets no sheet" with scenarios {
 test "1,250 ballots isn't taken for 1 or 250" with scenarios {
   advice = "leave the comma out if it's one number, or put a space after it if it's two"
   expect_run(
-    "{scanner_rules}mistake: A test deck wasn't cleared\n  too high: scanned\n  ballots: 1,250\n",
+    "{scanner_rules}\nmistake: A test deck wasn't cleared\n  too high: scanned\n  ballots: 1,250\n",
     "style: A\nscanned: 260\nvoted: 10\n",
     refused("rules, line 6: a comma before three digits is unclear: {advice}"),
   )

@@ -1,8 +1,8 @@
 // How recounts are entered and shown, and which mistakes they rule out.
 import server/scenarios { CommandResult }
-import ../helpers { example_rules }
+import ../helpers { example_rules, style_text }
 import ../main { expect_run, refused }
-import ./sample_rules { scanner_rules }
+import ../sample_rules { overcount_rules, scanner_rules }
 
 test "a recount doesn't stand in for the first count" with scenarios {
   expect_run(
@@ -21,14 +21,6 @@ test "a recount has to name its style" with scenarios {
 }
 
 test "every count and recount is on the sheet" with scenarios {
-  office = """
-    total scanned: Scanner total
-    pile voted: Ballot box
-    equation Scanner: scanned = voted
-    mistake: The ballot box was overcounted
-      too high: voted
-      ballots: 1, 2
-    """
   entered = """
     recount voted in Ward 2: 20
     style: A
@@ -72,18 +64,10 @@ test "every count and recount is on the sheet" with scenarios {
     RESULT: BALANCED. Every equation holds in every style.
 
     """
-  expect_run(office, entered, CommandResult { exit_code: 0, stdout })
+  expect_run(overcount_rules, entered, CommandResult { exit_code: 0, stdout })
 }
 
 test "the last count decides, even if an earlier one would balance" with scenarios {
-  office = """
-    total scanned: Scanner total
-    pile voted: Ballot box
-    equation Scanner: scanned = voted
-    mistake: The ballot box was overcounted
-      too high: voted
-      ballots: 1, 2
-    """
   entered = """
     style: A
     scanned: 10
@@ -117,14 +101,12 @@ test "the last count decides, even if an earlier one would balance" with scenari
          Unconfirmed: The ballot box was overcounted
 
     """
-  expect_run(office, entered, CommandResult { exit_code: 1, stdout })
+  expect_run(overcount_rules, entered, CommandResult { exit_code: 1, stdout })
 }
 
 test "an agreed pile rules out a trade with another style" with scenarios {
   office = """
-    total scanned: Scanner total
-    pile voted: Ballot box
-    equation Scanner: scanned = voted
+    {scanner_rules}
     mistake: A ballot was sorted into another style's pile
       too low: voted
       too high in other style: voted
@@ -188,33 +170,9 @@ test "an agreed pile rules out a trade with another style" with scenarios {
 
 test "a missorted ballot is still suspected after its piles are recounted" with scenarios {
   entered = """
-    style: A
-    received: 200
-    checkins: 70
-    scanned: 60
-    voted: 59
-    emergency: 7
-    provisional: 3
-    spoiled: 0
-    unused: 130
-    style: B
-    received: 200
-    checkins: 70
-    scanned: 60
-    voted: 61
-    emergency: 7
-    provisional: 3
-    spoiled: 0
-    unused: 130
-    style: C
-    received: 200
-    checkins: 70
-    scanned: 60
-    voted: 60
-    emergency: 7
-    provisional: 3
-    spoiled: 0
-    unused: 130
+    {style_text("A", voted: 59)}
+    {style_text("B", voted: 61)}
+    {style_text("C")}
     note: 1 spoil in C
     recount voted in A: 59
     recount voted in B: 61

@@ -1,7 +1,7 @@
 // The sums that --totals adds to the sheet.
 import server/scenarios { CommandResult }
 import ../main { expect_run, refused }
-import ./sample_rules { overcount_rules }
+import ../sample_rules { overcount_rules }
 
 const supply_rules = """
   total received: Ballots received
@@ -359,23 +359,8 @@ test "--totals adds its section even for one style" with scenarios {
 }
 
 test "a sum can be larger than any count" with scenarios {
-  entered = """
-    style: A
-    scanned: 999999999
-    voted: 999999999
-    style: B
-    scanned: 999999999
-    voted: 999999999
-    style: C
-    scanned: 999999999
-    voted: 999999999
-    style: D
-    scanned: 999999999
-    voted: 999999999
-    style: E
-    scanned: 999999999
-    voted: 999999999
-    """
+  largest = "scanned: 999999999\nvoted: 999999999\n"
+  entered = ["A", "B", "C", "D", "E"].map(name => "style: {name}\n{largest}").join("")
   stdout = """
     RECONCILIATION SHEET
 

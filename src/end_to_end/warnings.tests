@@ -1,7 +1,7 @@
 // The warnings that --totals gives where one style's surplus cancels another's shortage.
 import server/scenarios { CommandResult }
 import ../main { expect_run }
-import ./sample_rules { scanner_rules }
+import ../sample_rules { scanner_rules }
 
 test "gaps that partly cancel in the sums get a warning" with scenarios {
   entered = """

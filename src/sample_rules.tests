@@ -4,13 +4,10 @@ pub const scanner_rules = """
   total scanned: Scanner total
   pile voted: Ballot box
   equation Scanner: scanned = voted
-
   """
 
 pub const overcount_rules = """
-  total scanned: Scanner total
-  pile voted: Ballot box
-  equation Scanner: scanned = voted
+  {scanner_rules}
   mistake: The ballot box was overcounted
     too high: voted
     ballots: 1, 2
