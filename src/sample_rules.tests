@@ -12,3 +12,21 @@ pub const overcount_rules = """
     too high: voted
     ballots: 1, 2
   """
+
+pub const jam_rules = """
+  {scanner_rules}
+  incident jam: Scanner jammed
+  mistake: A jammed ballot was scanned twice
+    too high: scanned
+    fits note: jam
+    recount: voted
+  """
+
+// The incident is in no equation, unless a test adds one.
+pub const spoil_rules = """
+  total issued: Ballots issued
+  pile voted: Ballot box
+  pile spoiled: Spoiled ballots
+  incident spoil: Ballot spoiled
+  equation Supply: issued = voted + spoiled
+  """
