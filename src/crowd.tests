@@ -3,7 +3,7 @@
 import random { Rng }
 import ./counts_file
 import ./findings { Finding }
-import ./helpers { example_rules }
+import ./helpers { Ballots, example_rules, style_text }
 import ./rules { Rules }
 import ./rules_file
 
@@ -28,29 +28,32 @@ fn missorting_rules(edit rng: Rng) -> Rules {
 
 // The seed chooses the small piles, the notes and the recounts. The box grows with the style's id,
 // so no two styles have the same counts.
-fn style_text(seed: Int, id: Int, slips: Int) -> Text {
+fn crowd_member(seed: Int, id: Int, slips: Int) -> Text {
   var rng = random.new(seed)
-  var counts = [60 + id, rng.below(4), rng.below(4), rng.below(3), 130]
-  var text = """
-    style: {id}
-    received: {counts.sum()}
-    checkins: {counts[..3].sum()}
-    scanned: {counts[0]}
-    note: {counts[3]} spoil in {id}
-    note: {rng.below(2)} jam in {id}
+  (emergency, provisional, spoiled) = (rng.below(4), rng.below(4), rng.below(3))
+  truth = Ballots { voted: 60 + id, emergency, provisional, spoiled }
+  notes = "note: {spoiled} spoil in {id}\nnote: {rng.below(2)} jam in {id}\n"
 
-    """
+  var counts = [truth.voted, truth.emergency, truth.provisional, truth.spoiled, truth.unused]
   for _ in 0..slips {
     edit count = counts[rng.below(piles.size)]
     count = (count + rng.below(7) - 3).abs()
   }
 
+  var text = style_text(
+    "{id}",
+    truth,
+    voted: counts[0],
+    emergency: counts[1],
+    provisional: counts[2],
+    spoiled: counts[3],
+    unused: counts[4],
+  )
   for at, pile in piles {
-    text.add("{pile}: {counts[at]}\n")
     if rng.chance(0.3) { text.add("recount {pile} in {id}: {counts[at]}\n") }
   }
 
-  text
+  text + notes
 }
 
 const few = 4
@@ -60,10 +63,12 @@ const few = 4
 fn findings_among(seed: Int, crowd: Size) -> List<Finding> {
   var rng = random.new(seed), text = ""
   office = missorting_rules(edit rng)
-  for id in 0..few { text.add(style_text(rng.below(1_000_000), id, rng.below(3))) }
+  for id in 0..few {
+    text.add(crowd_member(rng.below(1_000_000), id, rng.below(3)))
+  }
 
   sorts = [rng.below(1_000_000), rng.below(1_000_000)]
-  for id in few..few + crowd { text.add(style_text(sorts[id % 2], id, slips: 0)) }
+  for id in few..few + crowd { text.add(crowd_member(sorts[id % 2], id, slips: 0)) }
   findings.collect(office, counts_file.parse(office, text), none)
 }
 

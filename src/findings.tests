@@ -2,7 +2,7 @@
 import random { Rng }
 import ./counts { Count, Style }
 import ./counts_file
-import ./helpers { example_counts, example_office, example_rules, style_text }
+import ./helpers { Ballots, example_counts, example_office, example_rules, style_text }
 import ./made_up
 import ./recount
 import ./rules { Mistake, Term }
@@ -24,26 +24,30 @@ fn make_a_mistake(edit rng: Rng, office: Rules, edit day: Counts) {
   add_errors(edit day.styles[styles[1]], mistake.other_errors, ballots)
 }
 
+// A day on which every figure and note is right.
+fn balanced_day(styles: [Ballots]) -> Counts {
+  var parts = List<Text>()
+  for id, truth in styles {
+    parts.push(style_text("{id}", truth))
+    parts.push("note: {truth.spoiled} spoil in {id}\nnote: {truth.walkout} walkout in {id}")
+  }
+
+  example_counts(parts)
+}
+
 // Every figure is large enough to be too low three times over.
-fn busy_style(name: Str) -> Text {
-  """
-    style: {name}
-    received: 500
-    checkins: 130
-    scanned: 100
-    voted: 100
-    emergency: 10
-    provisional: 10
-    spoiled: 10
-    unused: 360
-    note: 10 spoil in {name}
-    note: 10 walkout in {name}
-    """
+const busy = Ballots {
+  voted: 100,
+  emergency: 10,
+  provisional: 10,
+  spoiled: 10,
+  walkout: 10,
+  unused: 360,
 }
 
 test "after up to three known mistakes, each gap gets an explanation and a recount" (seed: Int) {
   office = example_office()
-  var rng = random.new(seed), day = example_counts(["A", "B", "C"].map(name => busy_style(name)))
+  var rng = random.new(seed), day = balanced_day([busy, busy, busy])
   expect collect(office, day, none).is_empty()
 
   for _ in 0..3 {
@@ -78,7 +82,7 @@ test "no recount rules out any of the example's sorting mistakes" (seed: Int) {
   for id, mistake in office.mistakes {
     if not is_sorting_mistake(office, mistake) { continue }
 
-    var day = example_counts([busy_style("A"), busy_style("B")])
+    var day = balanced_day([busy, busy])
     ballots = mistake.amounts[rng.below(mistake.amounts.size)].ballots_in(day.styles[0])
     add_errors(edit day.styles[0], mistake.errors, ballots)
     add_errors(edit day.styles[1], mistake.other_errors, ballots)
@@ -89,24 +93,11 @@ test "no recount rules out any of the example's sorting mistakes" (seed: Int) {
   }
 }
 
-// A day on which the example's equations hold, and piles are often empty.
-fn quiet_style(edit rng: Rng, name: Str) -> Text {
+// The piles are often empty.
+fn few_ballots(edit rng: Rng) -> Ballots {
   (voted, emergency, provisional) = (rng.below(3), rng.below(2), rng.below(2))
   (spoiled, walkout, unused) = (rng.below(2), rng.below(2), rng.below(3))
-  checkins = voted + emergency + provisional + walkout
-  """
-    style: {name}
-    received: {checkins + spoiled + unused}
-    checkins: {checkins}
-    scanned: {voted}
-    voted: {voted}
-    emergency: {emergency}
-    provisional: {provisional}
-    spoiled: {spoiled}
-    unused: {unused}
-    note: {spoiled} spoil in {name}
-    note: {walkout} walkout in {name}
-    """
+  Ballots { voted, emergency, provisional, spoiled, walkout, unused }
 }
 
 // Makes one to three mistakes of any kind at once. Returns none if nobody could have entered the
@@ -159,9 +150,9 @@ fn check_mistakes_on(edit rng: Rng, office: Rules, truth: Counts) -> Int {
 }
 
 fn check_quiet_day(seed: Int) -> Int {
-  var rng = random.new(seed), parts = List<Text>()
-  for name in ["A", "B", "C"] { parts.push(quiet_style(edit rng, name)) }
-  check_mistakes_on(edit rng, example_office(), example_counts(parts))
+  var rng = random.new(seed)
+  truth = balanced_day(List.filled_by(3, _ => few_ballots(edit rng)))
+  check_mistakes_on(edit rng, example_office(), truth)
 }
 
 fn check_made_up_day(seed: Int) -> Int {
@@ -210,14 +201,14 @@ fn vote_center_counts(edit rng: Rng, styles: Size) -> Counts {
 
   for id, slip in slips {
     (voted, emergency) = (5 + rng.below(100), rng.below(4))
+    truth = Ballots { voted, emergency, unused: 197 - voted - emergency }
     parts.push(
       style_text(
         "{id}",
-        checkins: voted + emergency + 3 + slip[0],
+        truth,
+        checkins: voted + emergency + truth.provisional + slip[0],
         scanned: voted + slip[1],
         voted: voted + slip[2],
-        emergency,
-        unused: 197 - voted - emergency,
       )
     )
   }

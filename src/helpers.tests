@@ -9,25 +9,40 @@ pub const example_rules: Str = embed "../examples/rules.txt"
 
 pub fn example_office() -> Rules { rules_file.parse(example_rules) }
 
-// A style's part of a counts file. It balances unless an argument is given.
-pub fn style_text(
-  name: Str,
-  checkins: Int = 70,
-  scanned: Int = 60,
+// Where a style's ballots really ended up.
+pub data Ballots {
   voted: Int = 60,
   emergency: Int = 7,
+  provisional: Int = 3,
+  spoiled: Int = 0,
+  walkout: Int = 0,
   unused: Int = 130,
+}
+
+// A style's part of a counts file. Each figure is right, unless an argument says what was entered.
+// Notes are left to the caller, so a style with spoiled ballots or walkouts needs some to balance.
+pub fn style_text(
+  name: Str,
+  truth: Ballots = Ballots {},
+  checkins: Int? = none,
+  scanned: Int? = none,
+  voted: Int? = none,
+  emergency: Int? = none,
+  provisional: Int? = none,
+  spoiled: Int? = none,
+  unused: Int? = none,
 ) -> Text {
+  voters = truth.voted + truth.emergency + truth.provisional + truth.walkout
   """
     style: {name}
-    received: 200
-    checkins: {checkins}
-    scanned: {scanned}
-    voted: {voted}
-    emergency: {emergency}
-    provisional: 3
-    spoiled: 0
-    unused: {unused}
+    received: {voters + truth.spoiled + truth.unused}
+    checkins: {checkins else voters}
+    scanned: {scanned else truth.voted}
+    voted: {voted else truth.voted}
+    emergency: {emergency else truth.emergency}
+    provisional: {provisional else truth.provisional}
+    spoiled: {spoiled else truth.spoiled}
+    unused: {unused else truth.unused}
 
     """
 }
