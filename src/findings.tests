@@ -1,27 +1,56 @@
 // Makes known mistakes on a day that balances, and looks at what the poll workers get.
 import random { Rng }
-import ./counts { Count, Style }
+import ./counts { Count }
 import ./counts_file
 import ./helpers { Ballots, example_counts, example_office, example_rules, style_text }
 import ./made_up
 import ./recount
-import ./rules { Mistake, Term }
+import ./rules { FigureId, Mistake }
 import ./rules_file
 import ./sample_rules { scanner_rules }
 
-fn add_errors(edit style: Style, errors: [Term], ballots: Count) {
-  for error in errors {
-    style.values[error.figure] += if error.sign is :plus { Int(ballots) } else { -ballots }
+// A mistake to make. If it's as large as all of a figure, `all_of` names that.
+data Planted { mistake: Size, ballots: Int, styles: List<StyleId>, all_of: FigureId? = none }
+
+// Chooses a size for one of the rules' mistakes.
+fn plant(edit rng: Rng, office: Rules, mistake: Size, take styles: List<StyleId>) -> Planted {
+  amounts = office.mistakes[mistake].amounts
+  match amounts[rng.below(amounts.size)] {
+    :exactly(ballots) => Planted { mistake, ballots, styles }
+    :all_of(figure) => Planted { mistake, ballots: 1 + rng.below(3), styles, all_of: figure }
   }
 }
 
-// Leaves out the mistakes whose size is whatever was entered, since that isn't known yet.
-fn make_a_mistake(edit rng: Rng, office: Rules, edit day: Counts) {
-  mistake = office.mistakes[rng.below(office.mistakes.size)]
-  :exactly(ballots) = mistake.amounts[rng.below(mistake.amounts.size)] else return
-  styles = rng.sample(List.filled_by(day.styles.size, id => id), 2)
-  add_errors(edit day.styles[styles[0]], mistake.errors, ballots)
-  add_errors(edit day.styles[styles[1]], mistake.other_errors, ballots)
+fn plant_any(edit rng: Rng, office: Rules, truth: Counts) -> Planted {
+  mistake = rng.below(office.mistakes.size)
+  styles = rng.sample(List.filled_by(truth.styles.size, id => StyleId(id)), 2)
+  plant(edit rng, office, mistake, styles)
+}
+
+// What would have been entered after these mistakes. Returns none if nobody could have entered it:
+// a figure is below zero, or an `all` mistake isn't as large as what was entered.
+fn with_mistakes(office: Rules, truth: Counts, planted: [Planted]) -> Counts? {
+  var values = truth.styles.map(style => style.values.map(value => Int(value)))
+  for one in planted {
+    mistake = office.mistakes[one.mistake]
+    for side, errors in [mistake.errors, mistake.other_errors] {
+      edit row = values[one.styles[side]]
+      for error in errors {
+        row[error.figure] += if error.sign is :plus { one.ballots } else { -one.ballots }
+      }
+    }
+  }
+
+  for one in planted {
+    if one.all_of is some(figure) and values[one.styles[0]][figure] != one.ballots { return none }
+  }
+
+  var day = truth
+  for id, row in values {
+    for figure, value in row { day.styles[id].values[figure] = try Count.of(value) }
+  }
+
+  day
 }
 
 // A day on which every figure and note is right.
@@ -47,11 +76,16 @@ const busy = Ballots {
 
 test "after up to three known mistakes, each gap gets an explanation and a recount" (seed: Int) {
   office = example_office()
-  var rng = random.new(seed), day = balanced_day([busy, busy, busy])
-  expect collect(office, day, none).is_empty()
+  var rng = random.new(seed), planted = List<Planted>()
+  truth = balanced_day([busy, busy, busy])
+  expect collect(office, truth, none).is_empty()
 
   for _ in 0..3 {
-    make_a_mistake(edit rng, office, edit day)
+    // An `all` mistake is planted with a few ballots, so it's left to the tests of tiny piles.
+    next = plant_any(edit rng, office, truth)
+    if next.all_of is none { planted.push(next) }
+
+    day = with_mistakes(office, truth, planted) else panic("a busy style has enough ballots")
     open = collect(office, day, 5)
     piles = recount.plan(office, day, open, :pile)
     for finding in open {
@@ -82,10 +116,9 @@ test "no recount rules out any of the example's sorting mistakes" (seed: Int) {
   for id, mistake in office.mistakes {
     if not is_sorting_mistake(office, mistake) { continue }
 
-    var day = balanced_day([busy, busy])
-    ballots = mistake.amounts[rng.below(mistake.amounts.size)].ballots_in(day.styles[0])
-    add_errors(edit day.styles[0], mistake.errors, ballots)
-    add_errors(edit day.styles[1], mistake.other_errors, ballots)
+    planted = plant(edit rng, office, id, [0, 1])
+    var day = with_mistakes(office, balanced_day([busy, busy]), [planted])
+      else panic("a busy style has enough ballots")
     agree_some_piles(edit rng, office, edit day)
     for finding in collect(office, day, 5) {
       expect finding.explanations.any(found => found.guesses is [only] and only.mistake == id)
@@ -100,46 +133,13 @@ fn few_ballots(edit rng: Rng) -> Ballots {
   Ballots { voted, emergency, provisional, spoiled, walkout, unused }
 }
 
-// Makes one to three mistakes of any kind at once. Returns none if nobody could have entered the
-// result: a figure is below zero, or an `all` mistake isn't as large as what was entered.
-fn with_mistakes(edit rng: Rng, office: Rules, truth: Counts) -> Counts? {
-  var values = truth.styles.map(style => style.values.map(value => Int(value)))
-  var whole_piles = List<(Int, Int, Int)>()
-  for _ in 0..1 + rng.below(3) {
-    mistake = office.mistakes[rng.below(office.mistakes.size)]
-    styles = rng.sample(List.filled_by(values.size, id => id), 2)
-    ballots = match mistake.amounts[rng.below(mistake.amounts.size)] {
-      :exactly(listed) => Int(listed)
-      :all_of(figure) => {
-        size = 1 + rng.below(3)
-        whole_piles.push((styles[0], figure, size))
-        size
-      }
-    }
-
-    for side, errors in [mistake.errors, mistake.other_errors] {
-      for error in errors {
-        values[styles[side]][error.figure] += if error.sign is :plus { ballots } else { -ballots }
-      }
-    }
-  }
-
-  if whole_piles.any(((style, figure, size)) => values[style][figure] != size) { return none }
-
-  var day = truth
-  for id, row in values {
-    for figure, value in row { day.styles[id].values[figure] = try Count.of(value) }
-  }
-
-  day
-}
-
 // Returns how many styles with gaps it looked at.
 fn check_mistakes_on(edit rng: Rng, office: Rules, truth: Counts) -> Int {
   expect collect(office, truth, none).is_empty()
   var checked = 0
   for _ in 0..20 {
-    day = with_mistakes(edit rng, office, truth) else continue
+    planted = List.filled_by(1 + rng.below(3), _ => plant_any(edit rng, office, truth))
+    day = with_mistakes(office, truth, planted) else continue
     for finding in collect(office, day, 1) {
       expect finding.explanations.size == 1
       checked += 1
