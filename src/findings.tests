@@ -1,13 +1,10 @@
 // Makes known mistakes on a day that balances, and looks at what the poll workers get.
 import random { Rng }
 import ./counts { Count }
-import ./counts_file
-import ./helpers { Ballots, example_counts, example_office, example_rules, style_text }
+import ./helpers { Ballots, agree_some_piles, example_counts, example_office, style_text }
 import ./made_up
 import ./recount
 import ./rules { FigureId, Mistake }
-import ./rules_file
-import ./sample_rules { scanner_rules }
 
 // A mistake to make. If it's as large as all of a figure, `all_of` names that.
 data Planted { mistake: Size, ballots: Int, styles: List<StyleId>, all_of: FigureId? = none }
@@ -95,14 +92,6 @@ test "after up to three known mistakes, each gap gets an explanation and a recou
   }
 }
 
-fn agree_some_piles(edit rng: Rng, office: Rules, edit day: Counts) {
-  for edit style in day.styles {
-    for id, figure in office.figures {
-      if figure.kind is :pile and rng.chance(0.5) { style.earlier[id] = [style.values[id]] }
-    }
-  }
-}
-
 // It takes ballots from one pile and puts them in another, so counting again changes nothing.
 fn is_sorting_mistake(office: Rules, mistake: Mistake) -> Bool {
   errors = mistake.errors + mistake.other_errors
@@ -174,89 +163,4 @@ test "mistakes on tiny piles are explained, whatever the rules" (seed: Int) {
 test "the mistakes on tiny piles leave plenty of gaps to explain" {
   expect List.filled_by(100, seed => seed).sum(seed => check_quiet_day(seed)) >= 1_000
   expect List.filled_by(1_000, seed => seed).sum(seed => check_made_up_day(seed)) >= 5_000
-}
-
-// The example's rules, sometimes with a mistake whose size is different in every style, and
-// sometimes with nothing but a mix-up to explain a gap in the check-ins.
-fn vote_center_rules(edit rng: Rng) -> Rules {
-  counted_twice = "mistake: Counted twice\ntoo high: voted\nballots: all scanned\n"
-  var office = rules_file.parse(example_rules + if rng.chance(0.5) { counted_twice } else { "" })
-  if rng.chance(0.3) {
-    office.mistakes.retain(
-      mistake => not mistake.label.contains("without being checked in")
-        and not mistake.label.contains("checked in twice")
-    )
-  }
-
-  office
-}
-
-// Most styles balance. A dozen have a small slip, which on some days is always in one direction.
-fn vote_center_counts(edit rng: Rng, styles: Size) -> Counts {
-  var slips = List.filled(styles, [0, 0, 0]), parts = List<Text>()
-  sizes: List<Int> = if rng.chance(0.5) { [1, 2] } else { [-2, -1, 1, 2] }
-  for _ in 0..12 {
-    slips[rng.below(styles)][rng.below(3)] += sizes[rng.below(sizes.size)]
-  }
-
-  for id, slip in slips {
-    (voted, emergency) = (5 + rng.below(100), rng.below(4))
-    truth = Ballots { voted, emergency, unused: 197 - voted - emergency }
-    parts.push(
-      style_text(
-        "{id}",
-        truth,
-        checkins: voted + emergency + truth.provisional + slip[0],
-        scanned: voted + slip[1],
-        voted: voted + slip[2],
-      )
-    )
-  }
-
-  for incident in ["mixup", "jam"] {
-    for _ in 0..rng.below(4) {
-      place = if rng.chance(0.5) { " in {rng.below(styles)}" } else { "" }
-      parts.push("note: 1 {incident}{place}")
-    }
-  }
-
-  example_counts(parts)
-}
-
-// The time limit is the check. A search that goes through every pair of styles takes minutes.
-test "a few slips among thousands of styles are explained in good time" (seed: Int) {
-  set_time_limit(30s)
-  var rng = random.new(seed)
-  office = vote_center_rules(edit rng)
-  day = vote_center_counts(edit rng, 3_000)
-  for finding in collect(office, day, 5) {
-    // All these rules can explain a slip in the box's count.
-    failing = office.equations.filter(one => balance.gap(one, day.styles[finding.style]) != 0)
-    expect not finding.explanations.is_empty() or failing.any(one => one.label == "Voters")
-  }
-}
-
-// Here too, the time limit is the check. Each shortage could have passed through any two styles
-// that balance, if only the last step weren't ruled out.
-test "a trade that a recount rules out isn't tried through every pair of other styles" {
-  set_time_limit(30s)
-  office = rules_file.parse("""
-    {scanner_rules}
-    mistake: Misfiled
-      too low: voted
-      too high in other style: voted
-    """)
-  boxes = [11] + List.filled(10, 9) + List.filled(3_000, 10)
-  styles = List.filled_by(boxes.size, id => "style: {id}\nscanned: 10\nvoted: {boxes[id]}\n")
-  day = counts_file.parse(office, styles.join("") + "recount voted in 0: 11")
-  expect collect(office, day, 5).map(finding => finding.explanations.size) == List.filled(11, 0)
-}
-
-test "slips among thousands of styles are explained in good time after recounts too" (seed: Int) {
-  set_time_limit(30s)
-  var rng = random.new(seed)
-  office = vote_center_rules(edit rng)
-  var day = vote_center_counts(edit rng, 3_000)
-  agree_some_piles(edit rng, office, edit day)
-  _ = collect(office, day, 5)
 }

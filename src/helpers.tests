@@ -1,4 +1,5 @@
 // Builds counts for the example rules, which most tests use.
+import random { Rng }
 import ./counts { Count, Counts, StyleId }
 import ./counts_file
 import ./explanation { Guess }
@@ -49,6 +50,14 @@ pub fn style_text(
 
 pub fn example_counts(parts: [Text]) -> Counts {
   counts_file.parse(example_office(), parts.join("\n"))
+}
+
+pub fn agree_some_piles(edit rng: Rng, office: Rules, edit day: Counts) {
+  for edit style in day.styles {
+    for id, figure in office.figures {
+      if figure.kind is :pile and rng.chance(0.5) { style.earlier[id] = [style.values[id]] }
+    }
+  }
 }
 
 // Guesses the example's mistake whose label has these words.
