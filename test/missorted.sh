@@ -2,11 +2,13 @@
 # Reconciles a few styles with gaps among 3,000 that balance, where the rules would let missorted
 # ballots pass through any two of those. The sheet is the same as with one, and comes in seconds.
 set -eu
-here=$(dirname "$0")
+. "$(dirname "$0")/helpers.sh"
 
-style() {  # name, checkins, emergency, provisional, spoiled, unused
-  printf 'style: %s\nreceived: 200\ncheckins: %s\nscanned: 60\nvoted: 60\n' "$1" "$2"
-  printf 'emergency: %s\nprovisional: %s\nspoiled: %s\nunused: %s\n' "$3" "$4" "$5" "$6"
+# The example rules, except that a recount can rule out their two sorting mistakes.
+strict_rules() {
+  awk '
+    /^mistake:/ { is_sorting = /sorted into another|left among the unused/ }
+    !(is_sorting && /survives recount:/)' "$examples/rules.txt"
 }
 
 # Repeats the section and any note of style 1 on a sheet, for the styles from 1 to $1.
@@ -24,21 +26,22 @@ with_copies() {
 
 # Takes the name of a day, and reads its extra mistake from standard input.
 expect_sheets() {
-  cat "$here/missorted_rules.txt" - > rules
+  { strict_rules; cat; } > "$1_rules"
   for copies in 1 3000; do
     "$1_counts" "$copies" > counts
-    code=0
-    timeout 10 "$PROGRAM" rules counts > sheet || code=$?
-    [ "$code" = 1 ] || { echo "$1: expected exit code 1, got $code (124 is out of time)"; exit 1; }
-    with_copies "$copies" < "$here/missorted_$1.txt" | cmp - sheet
+    expect_exit 1 timeout 10 "$PROGRAM" "$1_rules" counts
+    with_copies "$copies" < "$here/missorted_$1.txt" | cmp - out
   done
 }
 
 # Only style E used its emergency bin.
 emergency_counts() {
-  for name in A B C; do style $name 63 0 6 0 137; echo "recount voted in $name: 60"; done
-  for name in $(seq "$1"); do style "$name" 63 0 3 0 137; done
-  style E 66 3 3 0 134
+  for name in A B C; do
+    style $name checkins 63 emergency 0 provisional 6 unused 137
+    echo "recount voted in $name: 60"
+  done
+  for name in $(seq "$1"); do style "$name" checkins 63 emergency 0 unused 137; done
+  style E checkins 66 emergency 3 unused 134
 }
 
 expect_sheets emergency <<END
@@ -50,10 +53,10 @@ END
 
 # Every style but A has a note that the mistake fits.
 spoiled_counts() {
-  style A 70 7 3 2 130
-  style B 70 7 3 0 129
+  style A spoiled 2
+  style B unused 129
   echo 'note: 1 spoil in B'
-  for name in $(seq "$1"); do style "$name" 70 7 3 1 129; echo "note: 1 spoil in $name"; done
+  for name in $(seq "$1"); do style "$name" spoiled 1 unused 129; echo "note: 1 spoil in $name"; done
 }
 
 expect_sheets spoiled <<END

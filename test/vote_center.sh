@@ -2,20 +2,13 @@
 # Reconciles 1,000 styles, of which a tenth are off by one check-in, on a day with three mix-ups.
 # Each of those styles could have traded a voter with any other, but only three have a note.
 set -eu
-rules=$(dirname "$0")/../examples/rules.txt
+. "$(dirname "$0")/helpers.sh"
 
-awk 'BEGIN {
-  for (style = 0; style < 1000; style++) {
-    slip = style % 20 == 0 ? 1 : style % 20 == 10 ? -1 : 0
-    printf "style: %d\nreceived: 200\ncheckins: %d\nscanned: 60\nvoted: 60\n", style, 70 + slip
-    print "emergency: 7\nprovisional: 3\nspoiled: 0\nunused: 130"
-  }
-  print "note: 1 mixup in 5\nnote: 1 mixup in 6\nnote: 1 mixup in 7"
-}' > counts
+for id in $(seq 0 999); do
+  slip=$((id % 20 == 0 ? 1 : id % 20 == 10 ? -1 : 0))
+  style "$id" checkins $((70 + slip))
+done > counts
+printf 'note: 1 mixup in %s\n' 5 6 7 >> counts
 
-code=0
-timeout 20 "$PROGRAM" "$rules" counts > sheet || code=$?
-[ "$code" = 1 ] || { echo "expected exit code 1, but got $code (124 is out of time)"; exit 1; }
-
-explained=$(grep -c '^  1\. UNCONFIRMED\. ' sheet)
-[ "$explained" = 100 ] || { echo "expected 100 explained styles, but got $explained"; exit 1; }
+expect_exit 1 timeout 20 "$PROGRAM" "$examples/rules.txt" counts
+expect_equal 'styles with explanations' 100 "$(grep -c '^  1\. UNCONFIRMED\. ' out)"
