@@ -1,8 +1,23 @@
 #!/bin/sh
-# Reconciles a few styles with gaps among 3,000 that balance, where the rules would let missorted
-# ballots pass through any two of those. The sheet is the same as with one, and comes in seconds.
+# Guards against two waits of minutes for a vote center's sheet. src/speed.tests tries random days.
 set -eu
 . "$(dirname "$0")/helpers.sh"
+
+# The first wait: a style with a slip could have traded ballots with any other.
+#
+# A tenth of 1,000 styles are off by one check-in, and three styles have a note of a mix-up.
+for id in $(seq 0 999); do
+  slip=$((id % 20 == 0 ? 1 : id % 20 == 10 ? -1 : 0))
+  style "$id" checkins $((70 + slip))
+done > counts
+printf 'note: 1 mixup in %s\n' 5 6 7 >> counts
+
+expect_exit 1 timeout 20 "$PROGRAM" "$examples/rules.txt" counts
+expect_equal 'styles with explanations' 100 "$(grep -c '^  1\. UNCONFIRMED\. ' out)"
+
+# The second wait: a crowd of styles that balance could pass missorted ballots along.
+#
+# With 3,000 such styles the sheet has to be the same as with one, and come in seconds.
 
 # The example rules, except that a recount can rule out their two sorting mistakes.
 strict_rules() {
@@ -30,7 +45,7 @@ expect_sheets() {
   for copies in 1 3000; do
     "$1_counts" "$copies" > counts
     expect_exit 1 timeout 10 "$PROGRAM" "$1_rules" counts
-    with_copies "$copies" < "$here/missorted_$1.txt" | cmp - out
+    with_copies "$copies" < "$here/speed_$1_sheet.txt" | cmp - out
   done
 }
 
