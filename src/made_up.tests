@@ -1,12 +1,21 @@
 // Makes up rules and counts, for the tests that need more kinds of them than the example has.
 import random { Rng }
 import ./counts { Count, Counts, Note, Style }
-import ./rules { Equation, Figure, Kind, Mistake, Rules, Sign, Term }
+import ./rules { Equation, Figure, FigureId, Kind, Mistake, Rules, Sign, Term }
 
 // The last incident is in no equation, so its notes needn't name a style.
 const kinds: List<Kind> = [:total, :pile, :pile, :incident, :incident]
-const figures_in_terms = 4
-const first_incident = 3
+const figures_in_terms = kinds.size - 1
+
+fn figures_of(kind: Kind) -> List<FigureId> {
+  List.filled_by(kinds.size, id => FigureId(id)).filter(id => kinds[id] == kind)
+}
+
+pub const piles = figures_of(:pile)
+pub const totals_and_piles = figures_of(:total) + piles
+const incidents = figures_of(:incident)
+
+pub fn one_of(edit rng: Rng, figures: [FigureId]) -> FigureId { figures[rng.below(figures.size)] }
 
 fn random_terms(edit rng: Rng, count: Size) -> List<Term> {
   var terms = List<Term>()
@@ -33,7 +42,7 @@ pub fn random_rules(edit rng: Rng) -> Rules {
   for id in 0..2 + rng.below(3) {
     var mistake = Mistake { label: "Mistake{id}", errors: random_terms(edit rng, 1 + rng.below(2)) }
     mistake.amounts.push(:exactly(1))
-    if rng.chance(0.6) { mistake.incident = first_incident + rng.below(2) }
+    if rng.chance(0.6) { mistake.incident = one_of(edit rng, incidents) }
     if rng.chance(0.4) {
       mistake.other_errors = random_terms(edit rng, 1 + rng.below(2))
     }
@@ -43,7 +52,7 @@ pub fn random_rules(edit rng: Rng) -> Rules {
       mistake.amounts.push(:all_of(rng.below(figures_in_terms)))
     }
 
-    if rng.chance(0.3) { mistake.recount.push(1 + rng.below(2)) }
+    if rng.chance(0.3) { mistake.recount.push(one_of(edit rng, piles)) }
     office.mistakes.push(mistake)
   }
 
@@ -64,11 +73,9 @@ pub fn mirror(edit rng: Rng, edit mistake: Mistake) {
 }
 
 // The first pile or total that `random_rules` left out of every equation.
-pub fn first_unchecked(office: Rules) -> Int? {
+pub fn first_unchecked(office: Rules) -> FigureId? {
   terms = office.equations.flat_map(equation => equation.left + equation.right)
-  List
-    .filled_by(first_incident, id => id)
-    .find_where(id => not terms.any(term => term.figure == id))
+  totals_and_piles.first_where(id => not terms.any(term => term.figure == id))
 }
 
 // The counts are tiny, so that gaps often match and piles are often too small to blame.
@@ -84,7 +91,7 @@ pub fn random_counts(edit rng: Rng) -> Counts {
   }
 
   for _ in 0..rng.below(4) {
-    incident = first_incident + rng.below(2)
+    incident = one_of(edit rng, incidents)
     var note = Note { incident, ballots: 1 + rng.below(2), style: none, text: "" }
     if incident < figures_in_terms or rng.chance(0.3) {
       style = rng.below(entered.styles.size)
@@ -103,7 +110,7 @@ pub fn random_counts(edit rng: Rng) -> Counts {
 pub fn add_recounts(edit rng: Rng, edit office: Rules, edit entered: Counts) {
   for edit mistake in office.mistakes { mistake.survives_recount = rng.chance(0.25) }
   for edit style in entered.styles {
-    for figure in 0..first_incident {
+    for figure in totals_and_piles {
       if not rng.chance(0.4) { continue }
       for _ in 0..1 + rng.below(2) {
         count: Count = if rng.chance(0.5) { style.values[figure] } else { rng.below(3) }

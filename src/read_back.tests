@@ -5,8 +5,8 @@ import ./counts { Count, Counts }
 import ./counts_file
 import ./explanation { Guess }
 import ./findings { Finding }
-import ./made_up
-import ./rules { Equation, Rules, Term }
+import ./made_up { piles, totals_and_piles }
+import ./rules { Equation, Kind, Rules, Term }
 import ./rules_file
 import ./sheet
 
@@ -20,7 +20,9 @@ fn made_up_day(seed: Int, large: Count) -> Day {
 
   var entered = made_up.random_counts(edit rng)
   for edit style in entered.styles {
-    if rng.chance(0.2) { style.values[rng.below(3)] = large }
+    if rng.chance(0.2) {
+      style.values[made_up.one_of(edit rng, totals_and_piles)] = large
+    }
   }
 
   if rng.chance(0.5) { made_up.add_recounts(edit rng, edit office, edit entered) }
@@ -73,14 +75,22 @@ fn expected_section(office: Rules, id: Int, values: [Int], recounted: [Size]) ->
   [heading] + expected_figures(office, values, recounted)
 }
 
+table expected_source(kind: Kind) -> Str {
+  :total    => "record"
+  :pile     => "hand count"
+  :incident => "notes"
+}
+
 // The table's rows, and then each equation with its working.
 fn expected_figures(office: Rules, values: [Int], recounted: [Size]) -> List<Text> {
   var expected = List<Text>()
-  for figure, source in ["record", "hand count", "hand count", "notes"] {
+  for figure, declared in office.figures {
     is_used = office.equations.any(one => (one.left + one.right).any(term => term.figure == figure))
-    if source != "notes" or is_used {
+    if declared.kind is not :incident or is_used {
       mark = if recounted.has(figure) { " (recounted)" } else { "" }
-      expected.push("f{figure} {values[figure]} {source} Figure{figure}{mark}")
+      expected.push(
+        "f{figure} {values[figure]} {expected_source(declared.kind)} Figure{figure}{mark}"
+      )
     }
   }
 
@@ -226,7 +236,7 @@ fn expected_guess(office: Rules, guess: Guess, fits_notes: Bool) -> (Text, Text)
 // The sheet names the mistakes that were found, and says so if there are none or more.
 fn check_findings(day: Day) {
   sections = blocks(day.printed, 0).filter(section => section.starts_with("STYLE"))
-  has_agreed = day.entered.styles.any(style => [1, 2].any(pile => made_up.is_agreed(style, pile)))
+  has_agreed = day.entered.styles.any(style => piles.any(pile => made_up.is_agreed(style, pile)))
   ending = if has_agreed { "fits these gaps and the recounts" } else { "closes these gaps" }
   for finding in day.open {
     section = sections[finding.style]
@@ -260,7 +270,7 @@ fn check_notes(day: Day) {
 fn check_recounts(day: Day) {
   var expected = ""
   for id, style in day.entered.styles {
-    for figure in 0..3 {
+    for figure in totals_and_piles {
       found = made_up.all_counts(style, figure)
       if found.size == 1 { continue }
       expected.add("  - Figure{figure}, style S{id}: {found[0]}")
@@ -284,7 +294,7 @@ fn check_piles(day: Day) -> Bool {
   for id, values in day.values() {
     failing =
       day.office.equations.filter(one => add_up(one.left, values) != add_up(one.right, values))
-    for pile in [1, 2] {
+    for pile in piles {
       if made_up.is_agreed(day.entered.styles[id], pile) {
         expect not listed.contains("Figure{pile}, style S{id}\n")
       } else if failing.any(one => (one.left + one.right).any(term => term.figure == pile)) {
