@@ -1,5 +1,5 @@
-// Applies the equations. Each style is balanced by itself, and never by figures that are added up
-// across styles.
+// Applies the equations, and has all the arithmetic on their gaps. Each style is balanced by
+// itself, and never by figures that are added up across styles.
 import ./counts { Counts, Style, StyleId }
 import ./rules { Equation, Rules, Term }
 
@@ -19,8 +19,12 @@ pub spec fn exact_side(terms: [Term], values: [Int]) -> Int {
   })
 }
 
+pub spec fn exact_gap(equation: Equation, values: [Int]) -> Int {
+  exact_side(equation.left, values) - exact_side(equation.right, values)
+}
+
 pub spec fn holds(equation: Equation, style: Style) -> Bool {
-  exact_side(equation.left, style.values) == exact_side(equation.right, style.values)
+  exact_gap(equation, style.values) == 0
 }
 
 pub spec fn all_hold(office: Rules, entered: Counts) -> Bool {
@@ -41,16 +45,39 @@ pub fn side_total(terms: [Term], values: [Int]) -> Int {
 }
 
 // How much larger the left side is than the right.
-pub fn gap(equation: Equation, style: Style) -> Int {
-  claim result == exact_side(equation.left, style.values) - exact_side(equation.right, style.values)
+pub fn gap(equation: Equation, values: [Int]) -> Int {
+  claim result == exact_gap(equation, values)
 
-  side_total(equation.left, style.values) - side_total(equation.right, style.values)
+  side_total(equation.left, values) - side_total(equation.right, values)
+}
+
+// How an equation's gap changes when a figure is wrong by one ballot.
+pub fn direction(equation: Equation, error: Term) -> Int {
+  weight(equation.left, error) - weight(equation.right, error)
+}
+
+fn weight(side: [Term], error: Term) -> Int {
+  term = side.first_where(term => term.figure == error.figure) else return 0
+  if term.sign == error.sign { 1 } else { -1 }
+}
+
+// A gap for each of the rules' equations, or a change to each.
+pub type Gaps = List<Int>
+
+pub fn gaps_of(office: Rules, style: Style) -> Gaps {
+  office.equations.map(equation => gap(equation, style.values))
+}
+
+pub fn is_zero(gaps: [Int]) -> Bool { gaps.all(gap => gap == 0) }
+
+pub fn subtract(gaps: [Int], effect: [Int]) -> Gaps {
+  List.filled_by(gaps.size, at => gaps[at] - effect[at])
 }
 
 pub fn is_balanced(office: Rules, style: Style) -> Bool {
   claim result == every equation in office.equations { holds(equation, style) }
 
-  office.equations.all(equation => gap(equation, style) == 0)
+  office.equations.all(equation => gap(equation, style.values) == 0)
 }
 
 pub fn unbalanced_styles(office: Rules, entered: Counts) -> List<StyleId> {

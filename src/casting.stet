@@ -3,10 +3,11 @@
 // Whether a style can play a slot's roles doesn't depend on the other slots, so each slot's styles
 // are sifted by themselves. Only the notes are shared, and those are tried once for all the styles
 // whose notes are alike. So no time goes on pairs of styles that are in no explanation.
+import ./balance { Gaps }
 import ./counts { Counts, StyleId }
 import ./evidence { Evidence }
 import ./explanation { Guess }
-import ./moves { Gaps, Role }
+import ./moves { Role }
 import ./patterns { Pattern }
 import ./rules { Rules }
 

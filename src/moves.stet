@@ -1,15 +1,7 @@
 // Works out what each known mistake would do to a style's gaps, for the search to try.
+import ./balance { Gaps, direction, subtract }
 import ./counts { Count, Counts, Style, StyleId }
-import ./rules { Equation, Rules, Term }
-
-// A number for each of the rules' equations: its left side less its right.
-pub type Gaps = List<Int>
-
-pub fn is_zero(gaps: [Int]) -> Bool { gaps.all(gap => gap == 0) }
-
-pub fn subtract(gaps: [Int], effect: [Int]) -> Gaps {
-  List.filled_by(gaps.size, at => gaps[at] - effect[at])
-}
+import ./rules { Rules, Term }
 
 // The part that a style plays in a mistake of a certain size.
 pub data Role { mistake: Size, ballots: Count, is_other_style: Bool }
@@ -92,14 +84,4 @@ pub fn Moves.can_close(self, gaps: Gaps, count: Int) -> Bool {
 fn effect_of(office: Rules, role: Role) -> Gaps {
   errors = role.errors(office)
   office.equations.map(equation => role.ballots * errors.sum(error => direction(equation, error)))
-}
-
-// How an equation's gap changes when a figure is wrong by one ballot.
-pub fn direction(equation: Equation, error: Term) -> Int {
-  weight(equation.left, error) - weight(equation.right, error)
-}
-
-fn weight(side: [Term], error: Term) -> Int {
-  term = side.first_where(term => term.figure == error.figure) else return 0
-  if term.sign == error.sign { 1 } else { -1 }
 }

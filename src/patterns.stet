@@ -5,8 +5,9 @@
 // mistake between two styles brings a second style in, and then its gaps have to close too. If the
 // gaps close but a figure would have been below zero, some other mistake has to have left that
 // figure too low, so those are tried next.
+import ./balance { Gaps, is_zero, subtract }
 import ./explanation { Guess }
-import ./moves { Gaps, Move, Moves, Role, is_zero, subtract }
+import ./moves { Move, Moves, Role }
 import ./rules { FigureId, Rules }
 
 // Stands for one of a pattern's styles. Slot 0 is the style that's being explained.

@@ -1,6 +1,6 @@
 // The phrases that the sheet has to contain. Only claims use this, and it's kept apart from the
 // code that writes the sheet, so that one slip can't change both.
-import ./balance { all_hold, exact_side, holds }
+import ./balance { all_hold, exact_gap, holds }
 import ./counts { Counts, Style }
 import ./findings { Finding }
 import ./recount { Check }
@@ -92,10 +92,10 @@ pub spec fn totals_heading(office: Rules, entered: Counts) -> [u8] {
 }
 
 pub spec fn equation_line(equation: Equation, values: [Int]) -> [u8] {
-  (left, right) = (exact_side(equation.left, values), exact_side(equation.right, values))
-  if left == right { return "  {equation.label}: holds\n".bytes }
+  gap = exact_gap(equation, values)
+  if gap == 0 { return "  {equation.label}: holds\n".bytes }
 
-  "  {equation.label}: OFF BY ".bytes + signed_decimal(max(left - right, right - left)) + ['\n']
+  "  {equation.label}: OFF BY ".bytes + signed_decimal(max(gap, -gap)) + ['\n']
 }
 
 pub spec fn verdict(office: Rules, entered: Counts) -> [u8] {

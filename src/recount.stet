@@ -3,7 +3,6 @@ import ./balance
 import ./counts { Counts, Style, StyleId, is_agreed_pile }
 import ./explanation { Guess }
 import ./findings { Finding }
-import ./moves
 import ./rules { FigureId, Kind, Rules, Term }
 
 pub type Reason =
@@ -121,7 +120,8 @@ fn in_open_equations(office: Rules, entered: Counts, style: StyleId, kind: Kind)
   claim every check in result { check.style == style }
   claim if kind is :pile and result.is_empty() { has_no_pile_left(office, entered, style) }
 
-  open = office.equations.filter(equation => balance.gap(equation, entered.styles[style]) != 0)
+  open =
+    office.equations.filter(equation => balance.gap(equation, entered.styles[style].values) != 0)
   var checks = List<Check>()
   for figure in 0..office.figures.size {
     count = open.count(equation => equation.has_figure(figure))
@@ -139,10 +139,10 @@ fn in_open_equations(office: Rules, entered: Counts, style: StyleId, kind: Kind)
 // Only one count can close the first gap, so that's the one to try.
 fn is_enough_alone(office: Rules, style: Style, figure: FigureId) -> Bool {
   too_high = Term { sign: :plus, figure }
-  first = office.equations.first_where(equation => balance.gap(equation, style) != 0)
+  first = office.equations.first_where(equation => balance.gap(equation, style.values) != 0)
     else panic("the style has a gap")
-  excess = balance.gap(first, style) * moves.direction(first, too_high)
+  excess = balance.gap(first, style.values) * balance.direction(first, too_high)
   excess <= style.values[figure] and office.equations.all(equation => {
-    balance.gap(equation, style) == excess * moves.direction(equation, too_high)
+    balance.gap(equation, style.values) == excess * balance.direction(equation, too_high)
   })
 }

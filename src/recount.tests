@@ -104,7 +104,7 @@ fn model_plan(
     is_explained = open.any(finding => finding.style == id and not finding.explanations.is_empty())
     for figure in figures {
       failing = office.equations.count(equation => {
-        balance.gap(equation, style) != 0
+        balance.gap(equation, style.values) != 0
           and (equation.left + equation.right).any(term => term.figure == figure)
       })
 

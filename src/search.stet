@@ -1,10 +1,10 @@
 // Finds the simplest combinations of known mistakes that would explain a style's gaps. It finds
 // their patterns first, and then the styles that fit them.
-import ./balance
+import ./balance { Gaps, is_zero }
 import ./casting { Casting }
 import ./counts { Counts, StyleId }
 import ./explanation { Explanation, Guess, SortKey, max_mistakes }
-import ./moves { Gaps, Moves, is_zero }
+import ./moves { Moves }
 import ./patterns { Finder }
 import ./rules { Rules }
 
@@ -18,7 +18,7 @@ pub type Search {
 }
 
 pub fn Search.new(office: Rules, entered: Counts) -> Search {
-  gaps = entered.styles.map(style => office.equations.map(equation => balance.gap(equation, style)))
+  gaps = entered.styles.map(style => balance.gaps_of(office, style))
   var styles_by_gaps = Map<Gaps, List<StyleId>>()
   for style, its_gaps in gaps { styles_by_gaps.get_or_insert(its_gaps, []).push(style) }
 

@@ -106,10 +106,10 @@ fn add_warning(edit sheet: Page, entered: Counts, equation: Equation, sums: [Int
 
   names = style_names(entered, styles)
   sheet.state("    Warning: ")
-  if balance.side_total(equation.left, sums) == balance.side_total(equation.right, sums) {
+  if balance.gap(equation, sums) == 0 {
     sheet.finish_line("the sums agree, but gaps remain in {names}.")
   } else {
-    in_question = styles.sum(id => balance.gap(equation, entered.styles[id]).abs())
+    in_question = styles.sum(id => balance.gap(equation, entered.styles[id].values).abs())
     sheet.finish_line("gaps partly cancel. Those in {names} add up to {in_question}.")
   }
 }
@@ -177,7 +177,7 @@ fn add_figure(
 fn add_equation(edit sheet: Page, office: Rules, equation: Equation, values: [Int]) {
   claim sheet.stated == old sheet.stated + [phrases.equation_line(equation, values)]
 
-  gap = balance.side_total(equation.left, values) - balance.side_total(equation.right, values)
+  gap = balance.gap(equation, values)
   sheet.state("  {equation.label}: {if gap == 0 { "holds" } else { "OFF BY {gap.abs()}" }}\n")
   add_side(edit sheet, office, equation.left, values)
   add_side(edit sheet, office, equation.right, values)

@@ -67,7 +67,8 @@ test "a few slips among thousands of styles are explained in good time" (seed: I
   day = vote_center_counts(edit rng, 3_000)
   for finding in collect(office, day, 5) {
     // All these rules can explain a slip in the box's count.
-    failing = office.equations.filter(one => balance.gap(one, day.styles[finding.style]) != 0)
+    failing =
+      office.equations.filter(one => balance.gap(one, day.styles[finding.style].values) != 0)
     expect not finding.explanations.is_empty() or failing.any(one => one.label == "Voters")
   }
 }

@@ -1,5 +1,5 @@
 // Adds up the whole polling place. The sums are only printed: no verdict rests on them.
-import ./balance
+import ./balance { exact_gap }
 import ./counts { Counts, StyleId }
 import ./rules { Equation, Rules, Term }
 
@@ -16,10 +16,6 @@ pub fn add_up(office: Rules, entered: Counts) -> List<Int> {
   claim result == exact_sums(office, entered)
 
   List.filled_by(office.figures.size, id => entered.styles.sum(style => Int(style.values[id])))
-}
-
-spec fn exact_gap(equation: Equation, values: [Int]) -> Int {
-  balance.exact_side(equation.left, values) - balance.exact_side(equation.right, values)
 }
 
 // The equation has a surplus in one style and a shortage in another.
@@ -57,12 +53,12 @@ pub fn canceling_styles(equation: Equation, entered: Counts) -> List<StyleId> {
   claim result.is_empty() == not has_canceling_gaps(equation, entered)
 
   var found = List<StyleId>()
-  has_surplus = entered.styles.any(style => balance.gap(equation, style) > 0)
-  has_shortage = entered.styles.any(style => balance.gap(equation, style) < 0)
+  has_surplus = entered.styles.any(style => balance.gap(equation, style.values) > 0)
+  has_shortage = entered.styles.any(style => balance.gap(equation, style.values) < 0)
   if not has_surplus or not has_shortage { return found }
 
   for id, style in entered.styles {
-    if balance.gap(equation, style) != 0 { found.push(id) }
+    if balance.gap(equation, style.values) != 0 { found.push(id) }
   }
 
   found
