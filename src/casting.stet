@@ -7,8 +7,8 @@ import ./balance { Gaps }
 import ./counts { Counts, StyleId }
 import ./evidence { Evidence }
 import ./explanation { Guess }
-import ./moves { Role }
 import ./patterns { Pattern }
+import ./role { Role, excess_of }
 import ./rules { Rules }
 
 // Styles that can all play the same roles, and whose notes would do as much for them.
@@ -17,7 +17,6 @@ type Group = List<StyleId>
 pub type Casting {
   office: read Rules,
   entered: read Counts,
-  pub readonly notes: Evidence,
   styles_by_gaps: Map<Gaps, List<StyleId>>,
   groups: Map<List<Role>, List<Group>>,  // kept, since the same roles come up in many patterns
 }
@@ -27,26 +26,27 @@ pub fn Casting.new(
   entered: Counts,
   take styles_by_gaps: Map<Gaps, List<StyleId>>,
 ) -> Casting {
-  Casting { office, entered, notes: Evidence.new(office, entered), styles_by_gaps, groups: Map() }
+  Casting { office, entered, styles_by_gaps, groups: Map() }
 }
 
 // Adds each of a style's explanations that has this pattern to `found`, unless it has over
 // `max_unnoted` mistakes without a note.
 pub fn Casting.fill(
   edit self,
+  notes: Evidence,
   pattern: Pattern,
   style: StyleId,
   max_unnoted: Int,
   edit found: Set<List<Guess>>,
 ) {
-  own_groups = @sift([style], pattern.roles(0))
+  own_groups = @sift(notes, [style], pattern.roles(0))
   if own_groups.is_empty() { return }
 
   var others_roles = List<List<Role>>()
   for slot in 1..pattern.gaps.size {
     roles = pattern.roles(slot)
     if not @groups.has(roles) {
-      @groups[roles] = @sift(@styles_by_gaps[pattern.gaps[slot]], roles)
+      @groups[roles] = @sift(notes, @styles_by_gaps[pattern.gaps[slot]], roles)
     }
 
     others_roles.push(roles)
@@ -55,21 +55,27 @@ pub fn Casting.fill(
   options = [own_groups[..]] + others_roles.map(roles => @groups[roles][..])
   for chosen in choices(options.map(groups => groups.size)) {
     groups = List.filled_by(options.size, slot => options[slot][chosen[slot]][..])
-    if not @are_noted_enough(pattern, groups, max_unnoted) { continue }
+    if not @are_noted_enough(notes, pattern, groups, max_unnoted) { continue }
     each_cast(groups, [], cast => { found.add(@guesses_for(pattern, cast)) })
   }
 }
 
 // Whether styles from these groups leave few enough mistakes without a note. Their notes are alike,
 // so any choice of them gives the same answer.
-fn Casting.are_noted_enough(self, pattern: Pattern, groups: [[StyleId]], max_unnoted: Int) -> Bool {
+fn Casting.are_noted_enough(
+  self,
+  notes: Evidence,
+  pattern: Pattern,
+  groups: [[StyleId]],
+  max_unnoted: Int,
+) -> Bool {
   cast = first_cast(groups, []) else return false
-  @notes.fits_notes(@guesses_for(pattern, cast)).count(fits => not fits) <= max_unnoted
+  notes.fits_notes(@guesses_for(pattern, cast)).count(fits => not fits) <= max_unnoted
 }
 
 // Groups those of the styles that can play all these roles.
-fn Casting.sift(self, styles: [StyleId], roles: [Role]) -> List<Group> {
-  excess = moves.excess(@office, roles)
+fn Casting.sift(self, notes: Evidence, styles: [StyleId], roles: [Role]) -> List<Group> {
+  excess = excess_of(@office, roles)
   var by_notes = Map<List<Int>, Group>()
   for id in styles {
     style = @entered.styles[id]
@@ -78,9 +84,7 @@ fn Casting.sift(self, styles: [StyleId], roles: [Role]) -> List<Group> {
         and role.errors(@office).all(error => excess[error.figure] <= style.values[error.figure])
     })
 
-    if can_play {
-      by_notes.get_or_insert(@notes.usable(id, roles), []).push(id)
-    }
+    if can_play { by_notes.get_or_insert(notes.usable(id, roles), []).push(id) }
   }
 
   by_notes.values()

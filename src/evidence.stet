@@ -2,20 +2,23 @@
 // confirms it.
 import ./counts { Counts, StyleId }
 import ./explanation { Guess }
-import ./moves { Role }
+import ./role { Role }
 import ./rules { FigureId, Rules }
 
 // The notes are added up once, since the search consults them at every step.
 pub type Evidence {
   office: read Rules,
-  in_any_style: List<Int>,            // for each incident, the ballots in notes that name no style
+  in_whole_day: List<Int>,            // for each incident, the ballots in all its notes
+  in_any_style: List<Int>,            // those in notes that name no style
   by_style: List<Map<StyleId, Int>>,  // and those in the other notes
 }
 
 pub fn Evidence.new(office: Rules, entered: Counts) -> Evidence {
+  var in_whole_day = List.filled(office.figures.size, 0)
   var in_any_style = List.filled(office.figures.size, 0)
   var by_style = List.filled(office.figures.size, Map<StyleId, Int>())
   for note in entered.notes {
+    in_whole_day[note.incident] += note.ballots
     if note.style is some(style) {
       by_style[note.incident].get_or_insert(style, 0) += note.ballots
     } else {
@@ -23,7 +26,13 @@ pub fn Evidence.new(office: Rules, entered: Counts) -> Evidence {
     }
   }
 
-  Evidence { office, in_any_style, by_style }
+  Evidence { office, in_whole_day, in_any_style, by_style }
+}
+
+// Whether the day's notes are enough for the role, whichever styles they name.
+pub fn Evidence.may_fit(self, role: Role) -> Bool {
+  incident = @office.mistakes[role.mistake].incident else return false
+  role.ballots <= @in_whole_day[incident]
 }
 
 // For each role, the ballots in the style's own notes that fit it, up to as many as all the roles

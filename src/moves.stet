@@ -1,43 +1,20 @@
 // Works out what each known mistake would do to a style's gaps, for the search to try.
 import ./balance { Gaps, direction, subtract }
-import ./counts { Count, Counts, Style, StyleId }
-import ./rules { Rules, Term }
-
-// The part that a style plays in a mistake of a certain size.
-pub data Role { mistake: Size, ballots: Count, is_other_style: Bool }
-
-pub fn Role.errors(self, office: Rules) -> [Term] {
-  office.mistakes[@mistake].errors_as(@is_other_style)
-}
-
-// Whether the mistake can be of this size in the style, and its recounts leave the role possible.
-pub fn Role.is_open_to(self, office: Rules, style: Style) -> Bool {
-  office.mistakes[@mistake].amounts.any(amount => amount.ballots_in(style) == @ballots)
-    and not office.is_ruled_out(@mistake, style, @is_other_style)
-}
-
-// How much too high these roles together leave each of a style's figures.
-pub fn excess(office: Rules, roles: [Role]) -> List<Int> {
-  var by_figure = List.filled(office.figures.size, 0)
-  for role in roles {
-    for error in role.errors(office) {
-      by_figure[error.figure] += if error.sign is :plus { Int(role.ballots) } else { -role.ballots }
-    }
-  }
-
-  by_figure
-}
+import ./counts { Counts, StyleId }
+import ./evidence { Evidence }
+import ./role { Role }
+import ./rules { Rules }
 
 // A role, and what it does to the gaps. A mistake between two styles makes two moves, since this
 // style may be either of them, unless it does the same to both.
 pub data Move { role: Role, may_fit_notes: Bool, effect: Gaps, partner_effect: Gaps? }
 
-fn Move.new(office: Rules, role: Role, noted: [Int]) -> Move {
+fn Move.new(office: Rules, role: Role, notes: Evidence) -> Move {
   mistake = office.mistakes[role.mistake]
   partner = Role { ..role, is_other_style: not role.is_other_style }
   Move {
     role,
-    may_fit_notes: mistake.incident is some(incident) and role.ballots <= noted[incident],
+    may_fit_notes: notes.may_fit(role),
     effect: effect_of(office, role),
     partner_effect: if mistake.has_two_styles() { effect_of(office, partner) } else { none },
   }
@@ -50,9 +27,8 @@ pub fn Move.unnoted(self) -> Int {
 
 pub type Moves { pub readonly all: List<Move>, effects: Set<Gaps> }
 
-// Every move that's open to any of these styles. `noted` has the number of ballots in the whole
-// day's notes of each incident.
-pub fn Moves.new(office: Rules, entered: Counts, styles: [StyleId], noted: [Int]) -> Moves {
+// Every move that's open to any of these styles.
+pub fn Moves.new(office: Rules, entered: Counts, styles: [StyleId], notes: Evidence) -> Moves {
   var roles = Set<Role>()
   for mistake, known in office.mistakes {
     for is_other_style in [false, true] {
@@ -68,7 +44,7 @@ pub fn Moves.new(office: Rules, entered: Counts, styles: [StyleId], noted: [Int]
     }
   }
 
-  all = roles.map(role => Move.new(office, role, noted))
+  all = roles.map(role => Move.new(office, role, notes))
   Moves { effects: Set.of(all.map(move => move.effect)), all }
 }
 

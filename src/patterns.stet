@@ -7,8 +7,9 @@
 // figure too low, so those are tried next.
 import ./balance { Gaps, is_zero, subtract }
 import ./explanation { Guess }
-import ./moves { Move, Moves, Role }
-import ./rules { FigureId, Rules }
+import ./moves { Move, Moves }
+import ./role { Role, excess_of }
+import ./rules { Rules }
 
 // Stands for one of a pattern's styles. Slot 0 is the style that's being explained.
 pub type Slot = Size
@@ -73,7 +74,7 @@ fn Finder.extend(self, attempt: Attempt, edit found: Set<Pattern>) {
 
   // The gaps are closed, but any figure that's said to be too high could have been below zero.
   for slot in 0..attempt.remaining.size {
-    excess = moves.excess(@office, attempt.pattern.roles(slot))
+    excess = excess_of(@office, attempt.pattern.roles(slot))
     for move in @moves_in(attempt, slot).all {
       if move.role.errors(@office).any(error => error.sign is :minus and excess[error.figure] > 0) {
         @try_move(attempt, slot, move, edit found)

@@ -3,6 +3,7 @@
 import ./balance { Gaps, is_zero }
 import ./casting { Casting }
 import ./counts { Counts, StyleId }
+import ./evidence { Evidence }
 import ./explanation { Explanation, Guess, SortKey, max_mistakes }
 import ./moves { Moves }
 import ./patterns { Finder }
@@ -12,7 +13,7 @@ pub type Search {
   pub readonly office: read Rules,
   pub readonly entered: read Counts,
   gaps: List<Gaps>,
-  noted: List<Int>,
+  notes: Evidence,
   moves_by_gaps: Map<Gaps, Moves>,
   casting: Casting,
 }
@@ -22,14 +23,12 @@ pub fn Search.new(office: Rules, entered: Counts) -> Search {
   var styles_by_gaps = Map<Gaps, List<StyleId>>()
   for style, its_gaps in gaps { styles_by_gaps.get_or_insert(its_gaps, []).push(style) }
 
-  var noted = List.filled(office.figures.size, 0)
-  for note in entered.notes { noted[note.incident] += note.ballots }
-
+  notes = Evidence.new(office, entered)
   moves_by_gaps = Map.of_pairs(
-    styles_by_gaps.map((its_gaps, styles) => (its_gaps, Moves.new(office, entered, styles, noted)))
+    styles_by_gaps.map((its_gaps, styles) => (its_gaps, Moves.new(office, entered, styles, notes)))
   )
   caster = Casting.new(office, entered, styles_by_gaps)
-  Search { office, entered, gaps, noted, moves_by_gaps, casting: caster }
+  Search { office, entered, gaps, notes, moves_by_gaps, casting: caster }
 }
 
 // Returns the explanations of a style that has gaps, likeliest first.
@@ -57,7 +56,7 @@ fn Search.simplest(edit self, style: StyleId) -> List<Explanation> {
   finder = Finder {
     office: @office,
     gaps: @gaps[style],
-    moves: Moves.new(@office, @entered, [style], @noted),
+    moves: Moves.new(@office, @entered, [style], @notes),
     moves_by_gaps: @moves_by_gaps,
   }
 
@@ -68,11 +67,11 @@ fn Search.simplest(edit self, style: StyleId) -> List<Explanation> {
 
     var proposed = Set<List<Guess>>()
     for pattern in finder.find(size, max_unnoted) {
-      @casting.fill(pattern, style, max_unnoted, edit proposed)
+      @casting.fill(@notes, pattern, style, max_unnoted, edit proposed)
     }
 
     for guesses in proposed {
-      kept.push(Explanation { guesses, fits_notes: @casting.notes.fits_notes(guesses) })
+      kept.push(Explanation { guesses, fits_notes: @notes.fits_notes(guesses) })
     }
   }
 
