@@ -7,7 +7,7 @@ import ./balance { Gaps }
 import ./counts { Counts, StyleId }
 import ./evidence { Evidence }
 import ./explanation { Guess }
-import ./patterns { Pattern }
+import ./patterns { Pattern, SlotGuess }
 import ./role { Role, excess_of }
 import ./rules { Rules }
 
@@ -18,7 +18,10 @@ pub type Casting {
   office: read Rules,
   entered: read Counts,
   styles_by_gaps: Map<Gaps, List<StyleId>>,
-  groups: Map<List<Role>, List<Group>>,  // kept, since the same roles come up in many patterns
+
+  // These are kept, since the same roles come up in many patterns. A slot's gaps needn't be in the
+  // key: its roles close them exactly, so slots with the same roles have the same gaps.
+  groups_by_roles: Map<List<Role>, List<Group>>,
 }
 
 pub fn Casting.new(
@@ -26,7 +29,7 @@ pub fn Casting.new(
   entered: Counts,
   take styles_by_gaps: Map<Gaps, List<StyleId>>,
 ) -> Casting {
-  Casting { office, entered, styles_by_gaps, groups: Map() }
+  Casting { office, entered, styles_by_gaps, groups_by_roles: Map() }
 }
 
 // Adds each of a style's explanations that has this pattern to `found`, unless it has over
@@ -45,14 +48,14 @@ pub fn Casting.fill(
   var others_roles = List<List<Role>>()
   for slot in 1..pattern.gaps.size {
     roles = pattern.roles(slot)
-    if not @groups.has(roles) {
-      @groups[roles] = @sift(notes, @styles_by_gaps[pattern.gaps[slot]], roles)
+    if not @groups_by_roles.has(roles) {
+      @groups_by_roles[roles] = @sift(notes, @styles_by_gaps[pattern.gaps[slot]], roles)
     }
 
     others_roles.push(roles)
   }
 
-  options = [own_groups[..]] + others_roles.map(roles => @groups[roles][..])
+  options = [own_groups[..]] + others_roles.map(roles => @groups_by_roles[roles][..])
   for chosen in choices(options.map(groups => groups.size)) {
     groups = List.filled_by(options.size, slot => options[slot][chosen[slot]][..])
     if not @are_noted_enough(notes, pattern, groups, max_unnoted) { continue }
@@ -119,18 +122,20 @@ fn first_cast(groups: [[StyleId]], start: [StyleId]) -> List<StyleId>? {
   none
 }
 
+// The pattern's guesses with the cast's styles in their slots, in the order that they're shown.
 fn Casting.guesses_for(self, pattern: Pattern, cast: [StyleId]) -> List<Guess> {
-  var guesses = pattern.guesses
-  for edit guess in guesses {
-    guess.style = cast[guess.style]
-    if edit guess.other_style is some(other) {
-      other = cast[other]
-      if other < guess.style and @office.mistakes[guess.mistake].is_symmetric() {
-        swap(edit guess.style, edit other)
-      }
-    }
-  }
-
+  var guesses = pattern.guesses.map(slotted => @guess_for(slotted, cast))
   guesses.sort_by(guess => guess.sort_key())
   guesses
+}
+
+fn Casting.guess_for(self, slotted: SlotGuess, cast: [StyleId]) -> Guess {
+  guess = Guess { mistake: slotted.mistake, ballots: slotted.ballots, style: cast[slotted.slot] }
+  other_slot = slotted.other_slot else return guess
+  other_style = cast[other_slot]
+  if other_style < guess.style and @office.mistakes[guess.mistake].is_symmetric() {
+    Guess { ..guess, style: other_style, other_style: guess.style }
+  } else {
+    Guess { ..guess, other_style }
+  }
 }

@@ -6,7 +6,7 @@
 // gaps close but a figure would have been below zero, some other mistake has to have left that
 // figure too low, so those are tried next.
 import ./balance { Gaps, is_zero, subtract }
-import ./explanation { Guess }
+import ./counts { Count }
 import ./moves { Move, Moves }
 import ./role { Role, excess_of }
 import ./rules { Rules }
@@ -14,12 +14,24 @@ import ./rules { Rules }
 // Stands for one of a pattern's styles. Slot 0 is the style that's being explained.
 pub type Slot = Size
 
-// The guesses name slots in place of styles. `gaps` has those of each slot's style.
-pub data Pattern { guesses: List<Guess>, gaps: List<Gaps> }
+// A guess whose styles haven't been chosen yet.
+pub data SlotGuess { mistake: Size, ballots: Count, slot: Slot, other_slot: Slot? }
+
+fn SlotGuess.new(role: Role, slot: Slot, other_slot: Slot?) -> SlotGuess {
+  SlotGuess { mistake: role.mistake, ballots: role.ballots, slot, other_slot }
+}
+
+// Any order would do. It's only there so that the same guesses make the same pattern.
+fn SlotGuess.sort_key(self) -> (Int, Int, Int, Int) {
+  (@mistake, @ballots, @slot, @other_slot else @slot)
+}
+
+// `gaps` has those of each slot's style. In a finished pattern, the guesses close them exactly.
+pub data Pattern { guesses: List<SlotGuess>, gaps: List<Gaps> }
 
 pub fn Pattern.roles(self, slot: Slot) -> List<Role> {
-  @guesses.filter(guess => guess.names(slot)).map(guess => {
-    Role { mistake: guess.mistake, ballots: guess.ballots, is_other_style: guess.style != slot }
+  @guesses.filter(guess => guess.slot == slot or guess.other_slot == some(slot)).map(guess => {
+    Role { mistake: guess.mistake, ballots: guess.ballots, is_other_style: guess.slot != slot }
   })
 }
 
@@ -92,7 +104,7 @@ fn Finder.try_move(self, attempt: Attempt, slot: Slot, move: Move, edit found: S
   var next = Attempt { ..attempt, mistakes_left: attempt.mistakes_left - 1, unnoted_left }
   next.remaining[slot] = rest
   effect = move.partner_effect else {
-    next.pattern.guesses.push(guess_for(move.role, slot, none))
+    next.pattern.guesses.push(SlotGuess.new(move.role, slot, none))
     @extend(next, edit found)
     return
   }
@@ -131,12 +143,8 @@ fn traded(take attempt: Attempt, slot: Slot, partner: Slot, move: Move) -> Attem
   effect = move.partner_effect else panic("the move is between two styles")
   attempt.remaining[partner] = subtract(attempt.remaining[partner], effect)
   (first, second) = if move.role.is_other_style { (partner, slot) } else { (slot, partner) }
-  attempt.pattern.guesses.push(guess_for(move.role, first, second))
+  attempt.pattern.guesses.push(SlotGuess.new(move.role, first, second))
   attempt
-}
-
-fn guess_for(role: Role, style: Slot, other_style: Slot?) -> Guess {
-  Guess { mistake: role.mistake, ballots: role.ballots, style, other_style }
 }
 
 fn Finder.might_close(self, attempt: Attempt) -> Bool {
