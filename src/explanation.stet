@@ -161,7 +161,7 @@ fn is_ruled_out(office: Rules, entered: Counts, guess: Guess) -> Bool {
 
 fn is_settled(office: Rules, entered: Counts, guesses: [Guess], style: StyleId) -> Bool {
   is_closed(office, entered, guesses, style)
-    and negative_figure(office, entered, guesses, style) is none
+    and not has_negative_figure(office, entered, guesses, style)
 }
 
 fn is_closed(office: Rules, entered: Counts, guesses: [Guess], style: StyleId) -> Bool {
@@ -212,15 +212,10 @@ pub fn errors_in(office: Rules, guess: Guess, style: StyleId) -> [Term] {
   if guess.other_style == some(style) { mistake.other_errors } else { [] }
 }
 
-// Finds a figure that would have been below zero, had the guessed mistakes not been made. Only
-// their net effect counts, since a pile can gain three stray ballots and then be counted as two.
-pub fn negative_figure(
-  office: Rules,
-  entered: Counts,
-  guesses: [Guess],
-  style: StyleId,
-) -> FigureId? {
-  claim (result is none) == is_possible(office, entered, guesses, style)
+// Whether a figure would have been below zero, had the guessed mistakes not been made. Only their
+// net effect counts, since a pile can gain three stray ballots and then be counted as two.
+fn has_negative_figure(office: Rules, entered: Counts, guesses: [Guess], style: StyleId) -> Bool {
+  claim result == not is_possible(office, entered, guesses, style)
 
   values = entered.styles[style].values
   for at, suspect in guesses {
@@ -239,10 +234,10 @@ pub fn negative_figure(
 
       if term.sign is :minus { continue }
       if values[term.figure] < guesses.sum(guess => error(office, guess, style, term.figure)) {
-        return term.figure
+        return true
       }
     }
   }
 
-  none
+  false
 }
