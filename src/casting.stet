@@ -83,7 +83,7 @@ fn Casting.sift(self, notes: Evidence, styles: [StyleId], roles: [Role]) -> List
   for id in styles {
     style = @entered.styles[id]
     can_play = roles.all(role => {
-      role.is_open_to(@office, style)
+      role.is_possible_in(@office, style)
         and role.errors(@office).all(error => excess[error.figure] <= style.values[error.figure])
     })
 

@@ -1,9 +1,9 @@
 // Makes known mistakes on a day that balances, and looks at what the poll workers get.
 import random { Rng }
+import ./checklist
 import ./counts { Count }
 import ./helpers { Ballots, agree_some_piles, example_counts, example_office, style_text }
 import ./made_up
-import ./recount
 import ./rules { FigureId, Mistake }
 
 // A mistake to make. If it's as large as all of a figure, `all_of` names that.
@@ -83,9 +83,9 @@ test "after up to three known mistakes, each gap gets an explanation and a recou
     if next.all_of is none { planted.push(next) }
 
     day = with_mistakes(office, truth, planted) else panic("a busy style has enough ballots")
-    open = collect(office, day, 5)
-    piles = recount.plan(office, day, open, :pile)
-    for finding in open {
+    all_findings = collect(office, day, 5)
+    piles = checklist.plan(office, day, all_findings, :pile)
+    for finding in all_findings {
       expect not finding.explanations.is_empty()
       expect piles.any(check => check.style == finding.style)
     }

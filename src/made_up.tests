@@ -52,7 +52,7 @@ pub fn random_rules(edit rng: Rng) -> Rules {
       mistake.amounts.push(:all_of(rng.below(figures_in_terms)))
     }
 
-    if rng.chance(0.3) { mistake.recount.push(one_of(edit rng, piles)) }
+    if rng.chance(0.3) { mistake.revealing_piles.push(one_of(edit rng, piles)) }
     office.mistakes.push(mistake)
   }
 
@@ -169,7 +169,7 @@ pub fn rules_text(office: Rules) -> Text {
     text.add(errors_text(office, mistake.errors, ""))
     text.add(errors_text(office, mistake.other_errors, " in other style"))
     if mistake.survives_recount { text.add("  survives recount: yes\n") }
-    for id in mistake.recount { text.add("  recount: {office.figures[id].name}\n") }
+    for id in mistake.revealing_piles { text.add("  recount: {office.figures[id].name}\n") }
     if mistake.incident is some(id) { text.add("  fits note: {office.figures[id].name}\n") }
   }
 

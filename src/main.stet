@@ -79,9 +79,9 @@ fn print_sheet(options: Options) -> u8 {
   }
 
   // It's given a finding for each style with gaps, and only explanations that are exact.
-  claim before sheet.render(office, entered, open, _) {
-    open.map(finding => finding.style) == balance.unbalanced_styles(office, entered)
-      and every finding in open {
+  claim before sheet.render(office, entered, all_findings, _) {
+    all_findings.map(finding => finding.style) == balance.unbalanced_styles(office, entered)
+      and every finding in all_findings {
         every found in finding.explanations { explanation.explains(office, entered, found.guesses) }
       }
   }
@@ -90,8 +90,9 @@ fn print_sheet(options: Options) -> u8 {
 
   office = load(options.rules, text => rules_file.parse(text))
   entered = load(options.counts, text => counts_file.parse(office, text))
-  open = findings.collect(office, entered, if options.all { none } else { explanations_shown })
-  io.write_stdout(sheet.render(office, entered, open, options.totals))
+  all_findings =
+    findings.collect(office, entered, if options.all { none } else { explanations_shown })
+  io.write_stdout(sheet.render(office, entered, all_findings, options.totals))
   exit_code(office, entered)
 }
 

@@ -27,7 +27,7 @@ pub fn Move.unnoted(self) -> Int {
 
 pub type Moves { pub readonly all: List<Move>, effects: Set<Gaps> }
 
-// Every move that's open to any of these styles.
+// Every move that's possible in any of these styles.
 pub fn Moves.new(office: Rules, entered: Counts, styles: [StyleId], notes: Evidence) -> Moves {
   var roles = Set<Role>()
   for mistake, known in office.mistakes {

@@ -1,15 +1,15 @@
 // The phrases that the sheet has to contain. Only claims use this, and it's kept apart from the
 // code that writes the sheet, so that one slip can't change both.
 import ./balance { all_hold, exact_gap, holds }
+import ./checklist { Check }
 import ./counts { Counts, Style }
 import ./findings { Finding }
-import ./recount { Check }
 import ./rules { Equation, Rules }
 import ./totals { exact_sums, has_canceling_gaps }
 
-pub spec fn of_sections(office: Rules, entered: Counts, open: [Finding]) -> [List<u8>] {
+pub spec fn of_sections(office: Rules, entered: Counts, all_findings: [Finding]) -> [List<u8>] {
   range_list(0, entered.styles.size).flat_map(id => {
-    of_section(office, entered.styles[id], open.first_where(finding => finding.style == id))
+    of_section(office, entered.styles[id], all_findings.first_where(finding => finding.style == id))
   })
 }
 
@@ -69,8 +69,8 @@ pub spec fn of_checks(checks: [Check]) -> [List<u8>] {
   })
 }
 
-pub spec fn of_piles(open: [Finding], piles: [Check]) -> [List<u8>] {
-  if open.is_empty() or not piles.is_empty() { return of_checks(piles) }
+pub spec fn of_piles(all_findings: [Finding], piles: [Check]) -> [List<u8>] {
+  if all_findings.is_empty() or not piles.is_empty() { return of_checks(piles) }
   ["\nNO PILE LEFT TO RECOUNT. Report any gap that remains.\n".bytes]
 }
 

@@ -10,7 +10,13 @@ import ./rules { Equation, Kind, Rules, Term }
 import ./rules_file
 import ./sheet
 
-data Day { office: Rules, entered: Counts, open: List<Finding>, printed: Text, with_totals: Text }
+data Day {
+  office: Rules,
+  entered: Counts,
+  all_findings: List<Finding>,
+  printed: Text,
+  with_totals: Text,
+}
 
 // Now and then, a figure is `large`. Half the days have recounts.
 fn made_up_day(seed: Int, large: Count) -> Day {
@@ -29,10 +35,10 @@ fn made_up_day(seed: Int, large: Count) -> Day {
 
   read_rules = rules_file.parse(made_up.rules_text(office))
   read_counts = counts_file.parse(read_rules, made_up.counts_text(edit rng, office, entered))
-  open = findings.collect(read_rules, read_counts, 1 + rng.below(5))
-  printed = sheet.render(read_rules, read_counts, open, with_totals: false)
-  with_totals = sheet.render(read_rules, read_counts, open, with_totals: true)
-  Day { office, entered, open, printed, with_totals }
+  all_findings = findings.collect(read_rules, read_counts, 1 + rng.below(5))
+  printed = sheet.render(read_rules, read_counts, all_findings, with_totals: false)
+  with_totals = sheet.render(read_rules, read_counts, all_findings, with_totals: true)
+  Day { office, entered, all_findings, printed, with_totals }
 }
 
 // Splits a text before each line that's indented by `indent` or less.
@@ -108,19 +114,19 @@ fn check_counts_and_verdicts(day: Day) {
   sections = blocks(day.printed, 0).filter(section => section.starts_with("STYLE"))
   expect sections.size == day.entered.styles.size
 
-  var open = List<Text>()
+  var unbalanced = List<Text>()
   for id, values in day.values() {
     expected = expected_section(day.office, id, values, day.entered.styles[id].earlier.keys())
     found = blocks(sections[id], 2).map(block => squeezed(block))
     expect found.first_items(expected.size) == expected
     expect (found.size == expected.size) == balances(day.office, values)
-    if not balances(day.office, values) { open.push("S{id}") }
+    if not balances(day.office, values) { unbalanced.push("S{id}") }
   }
 
-  verdict = match open.size {
+  verdict = match unbalanced.size {
     0 => "RESULT: BALANCED. Every equation holds in every style."
-    1 => "RESULT: NOT BALANCED. Gaps remain in style {open[0]}."
-    else => "RESULT: NOT BALANCED. Gaps remain in styles {open.join(", ")}."
+    1 => "RESULT: NOT BALANCED. Gaps remain in style {unbalanced[0]}."
+    else => "RESULT: NOT BALANCED. Gaps remain in styles {unbalanced.join(", ")}."
   }
 
   expect day.printed.lines().filter(line => line.contains("RESULT")) == [verdict]
@@ -238,7 +244,7 @@ fn check_findings(day: Day) {
   sections = blocks(day.printed, 0).filter(section => section.starts_with("STYLE"))
   has_agreed = day.entered.styles.any(style => piles.any(pile => made_up.is_agreed(style, pile)))
   ending = if has_agreed { "fits these gaps and the recounts" } else { "closes these gaps" }
-  for finding in day.open {
+  for finding in day.all_findings {
     section = sections[finding.style]
     expect section.contains("No combination") == finding.explanations.is_empty()
     expect section.ends_with("known mistakes {ending}.\n") == finding.explanations.is_empty()

@@ -10,7 +10,7 @@ pub fn Role.errors(self, office: Rules) -> [Term] {
 }
 
 // Whether the mistake can be of this size in the style, and its recounts leave the role possible.
-pub fn Role.is_open_to(self, office: Rules, style: Style) -> Bool {
+pub fn Role.is_possible_in(self, office: Rules, style: Style) -> Bool {
   office.mistakes[@mistake].amounts.any(amount => amount.ballots_in(style) == @ballots)
     and not office.is_ruled_out(@mistake, style, @is_other_style)
 }

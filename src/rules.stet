@@ -37,9 +37,9 @@ pub data Mistake {
   errors: List<Term> = [],
   other_errors: List<Term> = [],
   amounts: List<Amount> = [],
-  incident: FigureId? = none,      // a note of this makes the mistake likelier
-  recount: List<FigureId> = [],    // piles to recount besides those that it leaves wrong
-  survives_recount: Bool = false,  // a recount could make it again
+  incident: FigureId? = none,            // a note of this makes the mistake likelier
+  revealing_piles: List<FigureId> = [],  // they would show it, besides those that it leaves wrong
+  survives_recount: Bool = false,        // a recount could make it again
 }
 
 pub fn Mistake.has_two_styles(self) -> Bool { not @other_errors.is_empty() }

@@ -181,7 +181,8 @@ fn add_detail(known: Rules, edit mistake: Mistake, line: Line) {
     "ballots" => mistake.amounts = parse_amounts(known, line)
     "fits note" => mistake.incident = parse_name_of(:incident, known, line, line.value)
     "recount" => {
-      mistake.recount = line.value.split(',').map(name => parse_name_of(:pile, known, line, name))
+      mistake.revealing_piles =
+        line.value.split(',').map(name => parse_name_of(:pile, known, line, name))
     }
     "survives recount" => mistake.survives_recount = parse_yes_or_no(line)
     else => fail line.problem("a mistake can't have a '{line.key}:' line")

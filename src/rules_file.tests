@@ -76,7 +76,7 @@ test "a mistake takes the lines up to the next declaration" {
       other_errors: [Term { sign: :plus, figure: 1 }, Term { sign: :minus, figure: 2 }],
       amounts: [:exactly(1)],
       incident: 2,
-      recount: [1],
+      revealing_piles: [1],
     },
   ]
 }

@@ -1,30 +1,30 @@
 // Writes the reconciliation sheet.
 import unicode
 import ./balance
+import ./checklist { Check }
 import ./counts { Counts, Style, StyleId }
 import ./explanation { Explanation, Guess }
 import ./findings { Finding }
 import ./page { Page, has_in_order }
 import ./phrases
-import ./recount { Check }
 import ./rules { Equation, FigureId, Kind, Rules, Term }
 import ./totals
 
-pub fn render(office: Rules, entered: Counts, open: [Finding], with_totals: Bool) -> Text {
+pub fn render(office: Rules, entered: Counts, all_findings: [Finding], with_totals: Bool) -> Text {
   // The sheet has the counts that were read, verdicts that are true of them, and an "unconfirmed"
   // label for each explanation. This doesn't say what else it has.
   claim has_in_order(
     result.bytes,
-    phrases.of_sections(office, entered, open)
+    phrases.of_sections(office, entered, all_findings)
       + (if with_totals { phrases.of_totals(office, entered) } else { [] })
       + [phrases.verdict(office, entered)]
-      + phrases.of_piles(open, recount.plan(office, entered, open, :pile))
-      + phrases.of_checks(recount.plan(office, entered, open, :total)),
+      + phrases.of_piles(all_findings, checklist.plan(office, entered, all_findings, :pile))
+      + phrases.of_checks(checklist.plan(office, entered, all_findings, :total)),
   )
 
   // Nobody is told to stop while a pile in a failing equation isn't agreed.
   claim before add_no_pile_left(_) {
-    every finding in open { recount.has_no_pile_left(office, entered, finding.style) }
+    every finding in all_findings { checklist.has_no_pile_left(office, entered, finding.style) }
   }
 
   var sheet = Page.new()
@@ -34,13 +34,13 @@ pub fn render(office: Rules, entered: Counts, open: [Finding], with_totals: Bool
     sheet.item(0, if place.has(':') { "Place: " } else { "" }, place)
   }
 
-  add_sections(edit sheet, office, entered, open)
+  add_sections(edit sheet, office, entered, all_findings)
   if with_totals { add_totals(edit sheet, office, entered) }
   add_notes(edit sheet, office, entered)
   add_recounts(edit sheet, office, entered)
   add_verdict(edit sheet, office, entered)
-  add_piles(edit sheet, office, entered, open)
-  records = recount.plan(office, entered, open, :total)
+  add_piles(edit sheet, office, entered, all_findings)
+  records = checklist.plan(office, entered, all_findings, :total)
   add_checks(edit sheet, office, entered, "RECORDS TO CHECK", records)
   sheet.text
 }
@@ -59,13 +59,13 @@ fn add_verdict(edit sheet: Page, office: Rules, entered: Counts) {
   }
 }
 
-fn add_sections(edit sheet: Page, office: Rules, entered: Counts, open: [Finding]) {
-  claim sheet.stated == old sheet.stated + phrases.of_sections(office, entered, open)
+fn add_sections(edit sheet: Page, office: Rules, entered: Counts, all_findings: [Finding]) {
+  claim sheet.stated == old sheet.stated + phrases.of_sections(office, entered, all_findings)
 
   has_agreed_pile = entered.has_agreed_pile(office)
   for id, style in entered.styles {
     add_style(edit sheet, office, style)
-    if open.first_where(finding => finding.style == id) is some(finding) {
+    if all_findings.first_where(finding => finding.style == id) is some(finding) {
       add_finding(edit sheet, office, entered, finding, has_agreed_pile)
     }
   }
@@ -292,9 +292,9 @@ fn add_recounts(edit sheet: Page, office: Rules, entered: Counts) {
   }
 }
 
-fn add_piles(edit sheet: Page, office: Rules, entered: Counts, open: [Finding]) {
-  piles = recount.plan(office, entered, open, :pile)
-  if piles.is_empty() and not open.is_empty() {
+fn add_piles(edit sheet: Page, office: Rules, entered: Counts, all_findings: [Finding]) {
+  piles = checklist.plan(office, entered, all_findings, :pile)
+  if piles.is_empty() and not all_findings.is_empty() {
     add_no_pile_left(edit sheet)
   } else {
     add_checks(edit sheet, office, entered, "PILES TO RECOUNT FIRST", piles)
@@ -325,7 +325,7 @@ fn add_checks(edit sheet: Page, office: Rules, entered: Counts, title: Str, chec
         sheet.state("Unconfirmed: ")
         sheet.finish_line("An error here alone could explain the gaps")
       }
-      :in_open_equations(count) => {
+      :in_failing_equations(count) => {
         sheet.finish_line("It's in {count.with_noun("equation", "equations")} with a gap.")
       }
     }

@@ -7,8 +7,8 @@ import ./rules { FigureId, Kind, Rules, Term }
 
 pub type Reason =
   | suspected(mistake: Size, position: Int)  // with its explanation's position in the list
-  | enough_alone(open_equations: Int)        // an error in just this figure would explain the gaps
-  | in_open_equations(count: Int)
+  | enough_alone(failing_equations: Int)     // an error in just this figure would explain the gaps
+  | in_failing_equations(count: Int)
 
 pub data Check { style: StyleId, figure: FigureId, reason: Reason }
 
@@ -38,29 +38,29 @@ spec fn names(checks: [Check], style: StyleId) -> Bool {
 }
 
 // Lists the figures of one kind that are worth checking, each of them once, most useful first.
-pub fn plan(office: Rules, entered: Counts, open: [Finding], kind: Kind) -> List<Check> {
+pub fn plan(office: Rules, entered: Counts, all_findings: [Finding], kind: Kind) -> List<Check> {
   // Nobody is sent back to an agreed pile, or left with nothing to count while a pile is in doubt.
   claim has_no_agreed_pile(office, entered, result)
   claim if kind is :pile {
-    every finding in open {
+    every finding in all_findings {
       has_no_pile_left(office, entered, finding.style) or names(result, finding.style)
     }
   }
 
-  var checks = suspects(office, open)
+  var checks = suspects(office, all_findings)
     .filter(check => is_worth_checking(office, entered.styles[check.style], check.figure, kind))
   with_suspects = Set.of(checks.map(check => check.style))
-  for at, finding in open {
+  for at, finding in all_findings {
     invariant has_no_agreed_pile(office, entered, checks)
     invariant every style in with_suspects { names(checks, style) }
-    invariant kind is not :pile or every done in open[..at] {
+    invariant kind is not :pile or every done in all_findings[..at] {
       has_no_pile_left(office, entered, done.style) or names(checks, done.style)
     }
 
     // Piles are recounted until they agree, but records are only questioned for want of any idea.
     if with_suspects.has(finding.style) { continue }
     if kind is :pile or finding.explanations.is_empty() {
-      checks += in_open_equations(office, entered, finding.style, kind)
+      checks += in_failing_equations(office, entered, finding.style, kind)
     }
   }
 
@@ -92,13 +92,13 @@ fn priority(entered: Counts, check: Check) -> (Int, Int, Int) {
   match check.reason {
     :suspected(_, position) => (0, position, size)
     :enough_alone(count) => (1, -count, size)
-    :in_open_equations(count) => (2, -count, size)
+    :in_failing_equations(count) => (2, -count, size)
   }
 }
 
-fn suspects(office: Rules, open: [Finding]) -> List<Check> {
+fn suspects(office: Rules, all_findings: [Finding]) -> List<Check> {
   var checks = List<Check>()
-  for finding in open {
+  for finding in all_findings {
     for position, found in finding.explanations {
       for guess in found.guesses { checks += checks_for(office, guess, position) }
     }
@@ -110,24 +110,24 @@ fn suspects(office: Rules, open: [Finding]) -> List<Check> {
 fn checks_for(office: Rules, guess: Guess, position: Int) -> List<Check> {
   guess.styles().flat_map(style => {
     wrong = explanation.errors_in(office, guess, style).map(term => term.figure)
-    figures = wrong + office.mistakes[guess.mistake].recount
+    figures = wrong + office.mistakes[guess.mistake].revealing_piles
     figures.map(figure => Check { style, figure, reason: :suspected(guess.mistake, position) })
   })
 }
 
-fn in_open_equations(office: Rules, entered: Counts, style: StyleId, kind: Kind) -> List<Check> {
+fn in_failing_equations(office: Rules, entered: Counts, style: StyleId, kind: Kind) -> List<Check> {
   claim has_no_agreed_pile(office, entered, result)
   claim every check in result { check.style == style }
   claim if kind is :pile and result.is_empty() { has_no_pile_left(office, entered, style) }
 
-  open =
+  failing =
     office.equations.filter(equation => balance.gap(equation, entered.styles[style].values) != 0)
   var checks = List<Check>()
   for figure in 0..office.figures.size {
-    count = open.count(equation => equation.has_figure(figure))
+    count = failing.count(equation => equation.has_figure(figure))
     if count > 0 and is_worth_checking(office, entered.styles[style], figure, kind) {
       is_enough = is_enough_alone(office, entered.styles[style], figure)
-      reason: Reason = if is_enough { :enough_alone(count) } else { :in_open_equations(count) }
+      reason: Reason = if is_enough { :enough_alone(count) } else { :in_failing_equations(count) }
       checks.push(Check { style, figure, reason })
     }
   }

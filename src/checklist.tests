@@ -32,12 +32,12 @@ test "a scanner's mistake names the pile that would show it, and the record" {
   expect planned(:total, [style_text("A", scanned: 59)]) == "A scanned"
 }
 
-test "with no pile under suspicion, those in the open equations are listed" {
+test "with no pile under suspicion, those in the failing equations are listed" {
   expect planned(:pile, [style_text("A", checkins: 71)]) == "A provisional, A emergency"
   expect planned(:total, [style_text("A", checkins: 71)]) == "A checkins"
 }
 
-test "an unexplained style comes last, beginning with the pile in the most open equations" {
+test "an unexplained style comes last, beginning with the pile in the most failing equations" {
   parts = [style_text("A", voted: 600), style_text("B", unused: 131)]
   expect planned(:pile, parts)
     == "B unused, A voted, A spoiled, A provisional, A emergency, A unused"
@@ -62,14 +62,19 @@ test "a pile that would have to hold less than nothing isn't one of those" {
 fn suspects_figure(office: Rules, guess: Guess, style: StyleId, figure: FigureId) -> Bool {
   mistake = office.mistakes[guess.mistake]
   (is_first, is_second) = (guess.style == style, guess.other_style == some(style))
-  ((is_first or is_second) and mistake.recount.has(figure))
+  ((is_first or is_second) and mistake.revealing_piles.has(figure))
     or (is_first and mistake.errors.any(error => error.figure == figure))
     or (is_second and mistake.other_errors.any(error => error.figure == figure))
 }
 
 // The position of the likeliest explanation that suspects a figure.
-fn first_suspected(office: Rules, open: [Finding], style: StyleId, figure: FigureId) -> Int? {
-  open
+fn first_suspected(
+  office: Rules,
+  all_findings: [Finding],
+  style: StyleId,
+  figure: FigureId,
+) -> Int? {
+  all_findings
     .filter_map(finding => {
       finding.explanations.find_where(found => {
         found.guesses.any(guess => suspects_figure(office, guess, style, figure))
@@ -92,7 +97,7 @@ fn some_count_balances(office: Rules, take style: Style, figure: FigureId) -> Bo
 fn model_plan(
   office: Rules,
   entered: Counts,
-  open: [Finding],
+  all_findings: [Finding],
   kind: Kind,
 ) -> Map<(StyleId, FigureId), (Int, Int, Int)> {
   var places = Map<(StyleId, FigureId), (Int, Int, Int)>()
@@ -100,15 +105,17 @@ fn model_plan(
     List.filled_by(office.figures.size, id => id).filter(id => office.figures[id].kind == kind)
   for id, style in entered.styles {
     figures = of_kind.filter(figure => not made_up.is_agreed(style, figure))
-    has_suspect = figures.any(figure => first_suspected(office, open, id, figure) is not none)
-    is_explained = open.any(finding => finding.style == id and not finding.explanations.is_empty())
+    has_suspect =
+      figures.any(figure => first_suspected(office, all_findings, id, figure) is not none)
+    is_explained =
+      all_findings.any(finding => finding.style == id and not finding.explanations.is_empty())
     for figure in figures {
       failing = office.equations.count(equation => {
         balance.gap(equation, style.values) != 0
           and (equation.left + equation.right).any(term => term.figure == figure)
       })
 
-      if first_suspected(office, open, id, figure) is some(position) {
+      if first_suspected(office, all_findings, id, figure) is some(position) {
         places[(id, figure)] = (0, position, style.values[figure])
       } else if failing > 0 and not has_suspect and (kind is :pile or not is_explained) {
         group = if some_count_balances(office, style, figure) { 1 } else { 2 }
@@ -129,17 +136,17 @@ fn compare_with_model(seed: Int) {
 }
 
 fn compare_plans(office: Rules, entered: Counts) {
-  open = findings.collect(office, entered, 5)
+  all_findings = findings.collect(office, entered, 5)
   for kind in [Kind.pile, Kind.total] {
-    expected = model_plan(office, entered, open, kind)
-    checks = plan(office, entered, open, kind)
+    expected = model_plan(office, entered, all_findings, kind)
+    checks = plan(office, entered, all_findings, kind)
     listed = checks.map(check => (check.style, check.figure))
     expect listed.sorted() == expected.keys().sorted()
     expect listed.map(figure => expected[figure]).is_sorted()
     for check in checks {
       expect (check.reason is :enough_alone(_)) == (expected[(check.style, check.figure)].0 == 1)
       if check.reason is :suspected(mistake, position) {
-        expect open.any(finding => {
+        expect all_findings.any(finding => {
           finding.explanations.get(position) is some(found) and found.guesses.any(guess => {
             guess.mistake == mistake and suspects_figure(office, guess, check.style, check.figure)
           })
