@@ -7,7 +7,7 @@ import ./rules { FigureId, Rules }
 // The file's own keys. Any other is a recount or a figure's name.
 pub type Keyword = place | style | note | remark
 
-pub fn keyword(line: Line) -> Keyword? { Keyword.from_name(lines.name_key(line.key)) }
+pub fn keyword(key: Str) -> Keyword? { Keyword.from_name(lines.name_key(key)) }
 
 // By itself, `recount` is a figure's name.
 pub fn is_recount(line: Line) -> Bool {
@@ -55,9 +55,9 @@ fn parse_lines(office: Rules, all_lines: [Line]) -> Counts {
 
   var found = Counts {}, drafts = List<Draft>(), style_ids = Map<Text, StyleId>()
   for at, line in all_lines {
-    invariant drafts.size == entries.headings(all_lines[..at]).size
+    invariant drafts.size == lines.style_headings(all_lines[..at]).size
     invariant every id, draft in drafts {
-      draft.heading == entries.headings(all_lines[..at])[id]
+      draft.heading == lines.style_headings(all_lines[..at])[id]
         and is_draft_of(office, all_lines[..at], id, draft)
     }
 
@@ -75,7 +75,7 @@ fn parse_lines(office: Rules, all_lines: [Line]) -> Counts {
       }
     }
 
-    match keyword(line) {
+    match keyword(line.key) {
       some(:place) => {
         if found.place is not none { fail line.problem("the place is entered twice") }
         found.place = line.value
@@ -139,7 +139,7 @@ fn add_notes_and_recounts(
 
     if is_recount(line) {
       add_recount(office, style_ids, edit found.styles, line)
-    } else if keyword(line) is some(:note) {
+    } else if keyword(line.key) is some(:note) {
       add_note(edit found, line, parse_note(office, style_ids, line))
     }
   }

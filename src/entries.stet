@@ -1,12 +1,8 @@
 // What a counts file's lines say that each style's figures are. Only claims use this.
 import ./counts { Counts, Note, Style }
 import ./counts_file { is_recount, keyword, recount_names }
-import ./lines { Line }
+import ./lines { Line, style_headings }
 import ./rules { FigureId, Rules }
-
-pub spec fn headings(all_lines: [Line]) -> [Line] {
-  all_lines.filter(line => keyword(line) is some(:style))
-}
 
 // If the office lists any styles, the counts have every one of them and no other.
 pub spec fn has_listed_styles(office: Rules, entered: Counts) -> Bool {
@@ -26,12 +22,12 @@ pub spec fn has_listed_styles(office: Rules, entered: Counts) -> Bool {
 // The number on each line under a style's heading that names a figure, or none where it isn't a
 // number in digits alone.
 pub spec fn numbers(office: Rules, all_lines: [Line], style: Int, figure: Int) -> [Int?] {
-  claim if style >= headings(all_lines).size { result.is_empty() }
+  claim if style >= style_headings(all_lines).size { result.is_empty() }
 
   line = all_lines.last() else return []
   above = all_lines[..all_lines.size - 1]
-  is_entry = headings(above).size == style + 1
-    and keyword(line) is none
+  is_entry = style_headings(above).size == style + 1
+    and keyword(line.key) is none
     and not is_recount(line)
     and office.find_figure(line.key) is some(named)
     and named == figure
@@ -79,8 +75,8 @@ pub spec fn is_read_up_to(
   read_lines: [Line],
   entered: Counts,
 ) -> Bool {
-  entered.styles.size == headings(all_lines).size and every id, style in entered.styles {
-    style.name == headings(all_lines)[id].value
+  entered.styles.size == style_headings(all_lines).size and every id, style in entered.styles {
+    style.name == style_headings(all_lines)[id].value
       and style.values.size == office.figures.size
       and every figure, value in style.values {
         if office.figures[figure].kind is :incident {

@@ -53,6 +53,11 @@ pub fn style_name_key(name: Str) -> Text {
   name_key(unicode.words(visible).join(" "))
 }
 
+// The `style:` lines of either file.
+pub spec fn style_headings(all_lines: [Line]) -> [Line] {
+  all_lines.filter(line => name_key(line.key) == "style")
+}
+
 // The key for the name on a `style:` line.
 pub fn Line.style_key(self) -> Text {
   key = style_name_key(@value)

@@ -1,12 +1,9 @@
 // Reads the election office's rules file. README.md describes the format.
 import unicode
 import ./counts { max_count, parse_count }
-import ./entries
+import ./counts_file
 import ./lines { Line, Problem }
 import ./rules { Amount, Equation, Figure, FigureId, Kind, Mistake, Rules, Sign, Term }
-
-// A figure's name is a key in the counts file, so it can't be one of that file's own keys.
-const reserved_names: List<Text> = ["place", "style", "note", "remark"]
 
 pub fn parse(text: Str) -> Rules {
   // With no equations, any counts at all would balance.
@@ -18,14 +15,14 @@ pub fn parse(text: Str) -> Rules {
 
   // No `style:` line is lost, wherever it stands.
   claim if succeeds {
-    result.styles == entries.headings(lines.split(text)).map(line => line.value)
+    result.styles == lines.style_headings(lines.split(text)).map(line => line.value)
   }
 
   all_lines = lines.split(text)
   var found = Rules {}, style_keys = Set<Text>(), figure_lines = List<Line>(), at = 0
   while at < all_lines.size {
     invariant at <= all_lines.size
-    invariant found.styles == entries.headings(all_lines[..at]).map(above => above.value)
+    invariant found.styles == lines.style_headings(all_lines[..at]).map(above => above.value)
 
     line = all_lines[at]
     at += 1
@@ -48,9 +45,10 @@ pub fn parse(text: Str) -> Rules {
 
       // A mistake's details hide no style.
       prove every detail in rest[..detail_count] { not is_style(detail) }
-      prove entries.headings(rest[..detail_count]).is_empty()
+      prove lines.style_headings(rest[..detail_count]).is_empty()
       prove all_lines[..at + detail_count] == all_lines[..at] + rest[..detail_count]
-      prove entries.headings(all_lines[..at + detail_count]) == entries.headings(all_lines[..at])
+      prove lines.style_headings(all_lines[..at + detail_count])
+        == lines.style_headings(all_lines[..at])
       at += detail_count
     } else {
       fail line.problem(
@@ -92,7 +90,8 @@ fn parse_figure(known: Rules, line: Line, kind: Kind, name: Str) -> Figure {
     )
   }
 
-  if reserved_names.has(lines.name_key(name)) { fail line.problem("'{name}' is a reserved word") }
+  // A figure's name is a key in the counts file, so it can't be one of that file's own keys.
+  if counts_file.keyword(name) is not none { fail line.problem("'{name}' is a reserved word") }
   if known.find_figure(name) is not none { fail line.problem("'{name}' is declared twice") }
   if line.value.is_empty() { fail line.problem("'{name}' needs a description") }
   Figure { kind, name, label: line.value }

@@ -27,8 +27,8 @@ test "figures and equations are read in order" {
 
 test "a bad figure is refused" {
   expect refusal("pile Voted: Again") == "4: 'Voted' is declared twice"
-  for keyword in counts_file.Keyword.all {
-    expect refusal("pile {keyword.name}: x") == "4: '{keyword.name}' is a reserved word"
+  for word in ["place", "style", "note", "remark", "Note"] {
+    expect refusal("pile {word}: x") == "4: '{word}' is a reserved word"
   }
 
   expect refusal("pile unused:") == "4: 'unused' needs a description"
