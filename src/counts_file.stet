@@ -70,9 +70,7 @@ fn parse_lines(office: Rules, all_lines: [Line]) -> Counts {
     }
 
     invariant office.styles.is_empty() or every draft in drafts {
-      any name in office.styles {
-        lines.style_name_key(draft.heading.value) == lines.style_name_key(name)
-      }
+      any name in office.styles { lines.is_same_style(draft.heading.value, name) }
     }
 
     match keyword(line.key) {
@@ -158,7 +156,8 @@ spec fn is_draft_of(office: Rules, all_lines: [Line], style: Int, draft: Draft) 
 }
 
 fn new_style_key(listed: Set<Text>, style_ids: Map<Text, StyleId>, line: Line) -> Text {
-  key = line.style_key()
+  line.refuse_bad_style_name()
+  key = lines.style_name_key(line.value)
   if not listed.is_empty() and not listed.has(key) {
     fail line.problem("style {line.value} isn't listed in the rules")
   }

@@ -1,21 +1,17 @@
 // What a counts file's lines say that each style's figures are. Only claims use this.
 import ./counts { Counts, Note, Style }
 import ./counts_file { is_recount, keyword, recount_names }
-import ./lines { Line, style_headings }
+import ./lines { Line, is_same_style, style_headings }
 import ./rules { FigureId, Rules }
 
 // If the office lists any styles, the counts have every one of them and no other.
 pub spec fn has_listed_styles(office: Rules, entered: Counts) -> Bool {
   office.styles.is_empty()
     or ((every name in office.styles {
-      any style in entered.styles {
-        lines.style_name_key(style.name) == lines.style_name_key(name)
-      }
+      any style in entered.styles { is_same_style(style.name, name) }
     })
       and (every style in entered.styles {
-        any name in office.styles {
-          lines.style_name_key(style.name) == lines.style_name_key(name)
-        }
+        any name in office.styles { is_same_style(style.name, name) }
       }))
 }
 
@@ -47,7 +43,7 @@ pub spec fn noted(notes: [Note], style: Int, incident: Int) -> Int {
 pub spec fn is_recount_of(office: Rules, line: Line, style: Str, figure: Int) -> Bool {
   is_recount(line)
     and recount_names(line) is some((figure_name, style_name))
-    and lines.style_name_key(style_name) == lines.style_name_key(style)
+    and is_same_style(style_name, style)
     and office.find_figure(figure_name) is some(named)
     and named == figure
 }
@@ -97,9 +93,7 @@ pub spec fn names_a_count(office: Rules, line: Line, styles: [Style]) -> Bool {
     and office.find_figure(figure_name) is some(id)
     and office.figures.get(id) is some(figure)
     and figure.kind is not :incident
-    and any style in styles {
-      lines.style_name_key(style.name) == lines.style_name_key(style_name)
-    }
+    and any style in styles { is_same_style(style.name, style_name) }
 }
 
 // No recount is dropped for want of a place.

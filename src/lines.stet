@@ -53,15 +53,17 @@ pub fn style_name_key(name: Str) -> Text {
   name_key(unicode.words(visible).join(" "))
 }
 
+pub spec fn is_same_style(name: Str, other: Str) -> Bool {
+  style_name_key(name) == style_name_key(other)
+}
+
 // The `style:` lines of either file.
 pub spec fn style_headings(all_lines: [Line]) -> [Line] {
   all_lines.filter(line => name_key(line.key) == "style")
 }
 
-// The key for the name on a `style:` line.
-pub fn Line.style_key(self) -> Text {
-  key = style_name_key(@value)
-  if key.is_empty() { fail @problem("a style needs a name") }
+// Checks the name on a `style:` line.
+pub fn Line.refuse_bad_style_name(self) {
+  if style_name_key(@value).is_empty() { fail @problem("a style needs a name") }
   if @value.has(':') { fail @problem("a style's name can't contain a colon") }
-  key
 }

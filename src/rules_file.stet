@@ -28,7 +28,8 @@ pub fn parse(text: Str) -> Rules {
     at += 1
     (keyword, name) = split_key(line)
     if is_style(line) {
-      if not style_keys.add(line.style_key()) {
+      line.refuse_bad_style_name()
+      if not style_keys.add(lines.style_name_key(line.value)) {
         fail line.problem("style {line.value} is listed twice")
       }
 
