@@ -1,7 +1,8 @@
 // Reads the poll workers' counts file. README.md describes the format.
 import ./counts { Count, Counts, Note, Style, StyleId, max_count, parse_count }
 import ./entries
-import ./lines { Line, Problem }
+import ./lines { Line, Problem, style_headings }
+import ./roster { Roster }
 import ./rules { FigureId, Rules }
 
 // The file's own keys. Any other is a recount or a figure's name.
@@ -48,29 +49,40 @@ fn parse_lines(office: Rules, all_lines: [Line]) -> Counts {
   claim if succeeds { entries.is_as_entered(office, all_lines, result) }
   claim if succeeds { entries.has_listed_styles(office, result) }
 
-  listed = Set.of(office.styles.map(name => lines.style_name_key(name)))
-  prove every key in listed {
-    any name in office.styles { key == lines.style_name_key(name) }
+  var roster = Roster.new(office.styles)
+  var found = read_first_counts(office, all_lines, edit roster)
+  roster.refuse_missing_style()
+
+  // Notes and recounts come last, since they may name a style that's further down.
+  add_notes_and_recounts(office, roster, edit found, all_lines)
+
+  if found.styles.is_empty() {
+    fail Problem { line: none, message: "there are no ballot styles" }
   }
 
-  var found = Counts {}, drafts = List<Draft>(), style_ids = Map<Text, StyleId>()
+  found
+}
+
+// The roster's ids are positions in these styles.
+spec fn is_roster_of(roster: Roster, styles: [Style]) -> Bool {
+  roster.names.size == styles.size and every id, style in styles { style.name == roster.names[id] }
+}
+
+// Reads every line but the notes and the recounts, and adds each style to the roster.
+fn read_first_counts(office: Rules, all_lines: [Line], edit roster: Roster) -> Counts {
+  proved require roster.names.is_empty()
+  claim roster.listed == old roster.listed
+  claim if succeeds { is_roster_of(roster, result.styles) }
+  claim if succeeds { entries.is_read_up_to(office, all_lines, [], result) }
+
+  var found = Counts {}, drafts = List<Draft>()
   for at, line in all_lines {
-    invariant drafts.size == lines.style_headings(all_lines[..at]).size
+    invariant drafts.size == style_headings(all_lines[..at]).size
+      and drafts.size == roster.names.size
     invariant every id, draft in drafts {
-      draft.heading == lines.style_headings(all_lines[..at])[id]
+      draft.heading == style_headings(all_lines[..at])[id]
+        and draft.heading.value == roster.names[id]
         and is_draft_of(office, all_lines[..at], id, draft)
-    }
-
-    invariant every key, id in style_ids {
-      id < drafts.size and key == lines.style_name_key(drafts[id].heading.value)
-    }
-
-    invariant every id, draft in drafts {
-      style_ids.get(lines.style_name_key(draft.heading.value)) is some(named) and named == id
-    }
-
-    invariant office.styles.is_empty() or every draft in drafts {
-      any name in office.styles { lines.is_same_style(draft.heading.value, name) }
     }
 
     match keyword(line.key) {
@@ -79,7 +91,7 @@ fn parse_lines(office: Rules, all_lines: [Line]) -> Counts {
         found.place = line.value
       }
       some(:style) => {
-        style_ids[new_style_key(listed, style_ids, line)] = drafts.size
+        roster.add(line)
         drafts.push(Draft {
           heading: line,
           entered: List<Count?>.filled(office.figures.size, none),
@@ -92,53 +104,23 @@ fn parse_lines(office: Rules, all_lines: [Line]) -> Counts {
   }
 
   found.styles = drafts.map(draft => finish_style(office, draft))
-  if office.styles.first_where(name => not style_ids.has(lines.style_name_key(name)))
-      is some(missing) {
-    fail Problem {
-      line: none,
-      message: "style {missing} is listed in the rules, but has no counts",
-    }
-  }
-
-  // Notes and recounts come last, since they may name a style that's further down.
-  add_notes_and_recounts(office, style_ids, edit found, all_lines)
-
-  if found.styles.is_empty() {
-    fail Problem { line: none, message: "there are no ballot styles" }
-  }
-
   found
 }
 
-// Each style is found by its own name, and by no other.
-spec fn is_index_of(style_ids: Map<Text, StyleId>, styles: [Style]) -> Bool {
-  (every key, id in style_ids {
-    id < styles.size and key == lines.style_name_key(styles[id].name)
-  })
-    and every id, style in styles {
-      style_ids.get(lines.style_name_key(style.name)) is some(named) and named == id
-    }
-}
-
-fn add_notes_and_recounts(
-  office: Rules,
-  style_ids: Map<Text, StyleId>,
-  edit found: Counts,
-  all_lines: [Line],
-) {
-  proved require is_index_of(style_ids, found.styles)
+fn add_notes_and_recounts(office: Rules, roster: Roster, edit found: Counts, all_lines: [Line]) {
+  proved require is_roster_of(roster, found.styles)
   proved require entries.is_read_up_to(office, all_lines, [], found)
   claim if succeeds { entries.is_as_entered(office, all_lines, found) }
 
   for at, line in all_lines {
     invariant entries.is_read_up_to(office, all_lines, all_lines[..at], found)
     invariant entries.has_every_recount(office, all_lines[..at], found)
-    invariant is_index_of(style_ids, found.styles)
+    invariant is_roster_of(roster, found.styles)
 
     if is_recount(line) {
-      add_recount(office, style_ids, edit found.styles, line)
+      add_recount(office, roster, edit found.styles, line)
     } else if keyword(line.key) is some(:note) {
-      add_note(edit found, line, parse_note(office, style_ids, line))
+      add_note(edit found, line, parse_note(office, roster, line))
     }
   }
 }
@@ -153,17 +135,6 @@ spec fn is_draft_of(office: Rules, all_lines: [Line], style: Int, draft: Draft) 
       entries.numbers(office, all_lines, style, figure).is_empty()
     }
   }
-}
-
-fn new_style_key(listed: Set<Text>, style_ids: Map<Text, StyleId>, line: Line) -> Text {
-  line.refuse_bad_style_name()
-  key = lines.style_name_key(line.value)
-  if not listed.is_empty() and not listed.has(key) {
-    fail line.problem("style {line.value} isn't listed in the rules")
-  }
-
-  if style_ids.has(key) { fail line.problem("style {line.value} is entered twice") }
-  key
 }
 
 fn enter_figure(office: Rules, edit drafts: [Draft], line: Line) {
@@ -223,7 +194,7 @@ fn finish_style(office: Rules, draft: Draft) -> Style {
 }
 
 // Reads a note such as "2 spoil in 101: marked in pencil". The style and the text are optional.
-fn parse_note(office: Rules, style_ids: Map<Text, StyleId>, line: Line) -> Note {
+fn parse_note(office: Rules, roster: Roster, line: Line) -> Note {
   claim if succeeds {
     office.figures.get(result.incident) is some(figure) and figure.kind is :incident
   }
@@ -248,15 +219,32 @@ fn parse_note(office: Rules, style_ids: Map<Text, StyleId>, line: Line) -> Note 
 
   if not words[2].equals_no_case_ascii("in") { fail malformed }
   style_name = style_name_of(words[3..]) else fail malformed
-  Note { incident, ballots, style: find_style(style_ids, line, style_name), text }
+  Note { incident, ballots, style: find_style(roster, line, style_name), text }
 }
 
-fn find_style(style_ids: Map<Text, StyleId>, line: Line, name: Str) -> StyleId {
-  style_ids.get(lines.style_name_key(name))
-    else fail line.problem("there's no style named '{name}'")
+fn find_style(roster: Roster, line: Line, name: Str) -> StyleId {
+  roster.find(name) else fail line.problem("there's no style named '{name}'")
 }
 
 fn add_note(edit found: Counts, line: Line, take note: Note) {
+  // The note's incident gains its ballots in the note's style, and no other figure changes.
+  claim if succeeds { found.notes == old found.notes + [note] }
+  claim if succeeds {
+    found.styles.size == old found.styles.size and every id, style in found.styles {
+      before = (old found.styles)[id]
+      style.name == before.name
+        and style.values.size == before.values.size
+        and every figure, value in style.values {
+          if note.style is some(named) and named == id and note.incident == figure {
+            value == before.values[figure] + note.ballots
+          } else {
+            entries.held(style, figure) == entries.held(before, figure)
+              and value == before.values[figure]
+          }
+        }
+    }
+  }
+
   if note.style is some(style) {
     edit total = found.styles[style].values[note.incident]
     total = Count.of(total + note.ballots)
@@ -266,8 +254,8 @@ fn add_note(edit found: Counts, line: Line, take note: Note) {
   found.notes.push(note)
 }
 
-fn add_recount(office: Rules, style_ids: Map<Text, StyleId>, edit styles: [Style], line: Line) {
-  proved require is_recount(line) and is_index_of(style_ids, styles)
+fn add_recount(office: Rules, roster: Roster, edit styles: [Style], line: Line) {
+  proved require is_recount(line) and is_roster_of(roster, styles)
   claim if succeeds { entries.names_a_count(office, line, styles) }
 
   // The figure that the line names gains its count, and nothing else changes.
@@ -295,7 +283,7 @@ fn add_recount(office: Rules, style_ids: Map<Text, StyleId>, edit styles: [Style
     fail line.problem("'{name}' is an incident, and only a pile or a total can be recounted")
   }
 
-  style = find_style(style_ids, line, style_name)
+  style = find_style(roster, line, style_name)
   add_count(edit styles[style], figure, count_on(line))
 }
 
