@@ -111,6 +111,7 @@ fn add_notes_and_recounts(office: Rules, roster: Roster, edit found: Counts, all
   proved require is_roster_of(roster, found.styles)
   proved require entries.is_read_up_to(office, all_lines, [], found)
   claim if succeeds { entries.is_as_entered(office, all_lines, found) }
+  claim if succeeds { is_roster_of(roster, found.styles) }
 
   for at, line in all_lines {
     invariant entries.is_read_up_to(office, all_lines, all_lines[..at], found)

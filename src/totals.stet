@@ -31,6 +31,7 @@ pub proof fn sums_hide_only_canceling_gaps(office: Rules, entered: Counts, equat
   require any style in entered.styles { not balance.holds(equation, style) }
   claim has_canceling_gaps(equation, entered)
 
+  // The gap of the sums is the sum of the gaps, since that's so of each side.
   sides_add_up(office, entered, equation.left)
   sides_add_up(office, entered, equation.right)
   prove entered.styles.sum(style => exact_gap(equation, style.values)) == 0
