@@ -62,8 +62,8 @@ pub spec fn style_headings(all_lines: [Line]) -> [Line] {
   all_lines.filter(line => name_key(line.key) == "style")
 }
 
-// Checks the name on a `style:` line.
-pub fn Line.refuse_bad_style_name(self) {
-  if style_name_key(@value).is_empty() { fail @problem("a style needs a name") }
+// Checks the name on a `style:` line, given its `style_name_key`, which is slow to work out.
+pub fn Line.refuse_bad_style_name(self, key: Str) {
+  if key.is_empty() { fail @problem("a style needs a name") }
   if @value.has(':') { fail @problem("a style's name can't contain a colon") }
 }

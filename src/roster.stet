@@ -3,8 +3,8 @@ import ./counts { StyleId }
 import ./lines { Line, Problem, is_same_style, style_name_key }
 
 pub type Roster {
-  pub readonly listed: List<Text>,  // the office's list, which allows any if it's empty
-  pub readonly names: List<Text>,   // those that were added, in order
+  pub readonly listed: [Text],     // the office's list, which allows any if it's empty
+  pub readonly names: List<Text>,  // those that were added, in order
   listed_keys: Set<Text>,
   ids: Map<Text, StyleId>,
 }
@@ -38,8 +38,8 @@ pub fn Roster.add(edit self, heading: Line) {
   claim @listed == old @listed
   claim if succeeds { @names == old @names + [heading.value] }
 
-  heading.refuse_bad_style_name()
   key = style_name_key(heading.value)
+  heading.refuse_bad_style_name(key)
   if not @listed.is_empty() and not @listed_keys.has(key) {
     fail heading.problem("style {heading.value} isn't listed in the rules")
   }

@@ -28,10 +28,9 @@ pub fn parse(text: Str) -> Rules {
     at += 1
     (keyword, name) = split_key(line)
     if is_style(line) {
-      line.refuse_bad_style_name()
-      if not style_keys.add(lines.style_name_key(line.value)) {
-        fail line.problem("style {line.value} is listed twice")
-      }
+      key = lines.style_name_key(line.value)
+      line.refuse_bad_style_name(key)
+      if not style_keys.add(key) { fail line.problem("style {line.value} is listed twice") }
 
       found.styles.push(line.value)
     } else if Kind.from_name(keyword) is some(kind) {
