@@ -1,37 +1,114 @@
 # Closing the Polling Place
 
-A command that squares poll workers' hand counts with the check-in and scanner totals, one ballot style at a time. It prints a reconciliation sheet, the simplest combinations of up to three known mistakes that would explain each gap, and the piles to recount first.
+When the polls close, poll workers count the paper ballots by hand, and their counts have to agree with the check-in list and the scanner. This command does that arithmetic and prints a reconciliation sheet. Where the figures disagree, it suggests up to three ordinary mistakes that together would explain it, and says which piles to recount first. It never changes a count, and it labels every suggestion as unconfirmed.
 
-## Running it
+A *ballot style* is one version of the ballot, such as the one for a ward or a party. Each style is balanced by itself, against equations that the election office supplies. A *gap* is the difference between the two sides of an equation in one style: if the scanner read 312 ballots and the box holds 314, there's a gap of 2.
+
+## One closing
+Run these commands from the project's top folder. First, build the program.
 ```sh
 stet build -o tmp/closing
-tmp/closing examples/rules.txt examples/counts.txt
 ```
-The election office supplies the first file, since no equation or mistake is built in, and the poll workers write the second. Among the figures and the working, the sheet says:
+The election office writes the rules, since none are built in. These ones say that the scanner's total has to equal the hand count of the ballot box, and give two mistakes that can upset that.
+```sh
+cat > tmp/rules.txt <<END
+total scanned: Scanner total
+pile voted: Ballot box
+incident jam: Scanner jammed
+
+equation Scanner: scanned = voted
+
+mistake: The ballot box was overcounted
+  too high: voted
+  ballots: 1, 2
+
+mistake: A jammed ballot fell into the box without being scanned
+  too low: scanned
+  ballots: 1, 2
+  fits note: jam
+END
+```
+The poll workers enter their counts, and ask for the sheet.
+```sh
+cat > tmp/counts.txt <<END
+place: Riverside School
+
+style: 101
+scanned: 312
+voted: 314
+END
+tmp/closing tmp/rules.txt tmp/counts.txt
+```
 ```text
+RECONCILIATION SHEET
+Riverside School
+
 STYLE 101: NOT BALANCED
-  ...
+  scanned  312  record      Scanner total
+  voted    314  hand count  Ballot box
+
+  Scanner: OFF BY 2
+      312 = scanned 312
+      314 = voted 314
+
   Possible explanations, likeliest first:
   1. UNCONFIRMED. This would leave no gap in style 101:
-     - A jammed ballot fell into the box without being scanned (1 ballot)
-       If so, 'scanned' in style 101 is 1 too low.
-       Fits the notes: Scanner jammed
-...
-RESULT: NOT BALANCED. Gaps remain in styles 101, 102, 103.
+     - The ballot box was overcounted (2 ballots)
+       If so, 'voted' in style 101 is 2 too high.
+  2. UNCONFIRMED. This would leave no gap in style 101:
+     - A jammed ballot fell into the box without being scanned (2 ballots)
+       If so, 'scanned' in style 101 is 2 too low.
+       Not covered by the notes: Scanner jammed
+
+RESULT: NOT BALANCED. Gaps remain in style 101.
 
 PILES TO RECOUNT FIRST
-  1. Ballot box, style 103
-     Unconfirmed: Voted ballots were sorted into another style's pile
+  1. Ballot box, style 101
+     Unconfirmed: The ballot box was overcounted
+
+RECORDS TO CHECK
+  1. Scanner total, style 101
+     Unconfirmed: A jammed ballot fell into the box without being scanned
 ```
-Recount, add a line such as `recount voted in 103: 37` to the counts, and run it again. A pile whose last two counts are equal is *agreed*, and isn't listed again. If gaps remain and no pile is left to list, the sheet says `NO PILE LEFT TO RECOUNT. Report any gap that remains.`
+Either mistake would explain the gap, so they count the box again, and this time find 312. They leave the first count as it is, add a line for the recount, and ask for the next sheet.
+```sh
+echo 'recount voted in 101: 312' >> tmp/counts.txt
+tmp/closing tmp/rules.txt tmp/counts.txt
+```
+```text
+RECONCILIATION SHEET
+Riverside School
+
+STYLE 101: BALANCED
+  scanned  312  record      Scanner total
+  voted    312  hand count  Ballot box (recounted)
+
+  Scanner: holds
+      312 = scanned 312
+      312 = voted 312
+
+RECOUNTS
+  - Ballot box, style 101: 314, then 312
+
+RESULT: BALANCED. Every equation holds in every style.
+```
+
+## Using the sheet
+For a fuller day, with three styles and four equations, run `tmp/closing examples/rules.txt examples/counts.txt`. Neither example is any jurisdiction's official procedure.
+
+The command exits with 0 if the sheet balances, 1 if it doesn't, 2 if a file or an option is wrong, and 3 if the sheet couldn't be printed in full.
+
+### If a gap remains
+Go on recounting the piles that the sheet lists. A pile whose last two counts are equal is *agreed*, and isn't listed again. A total is never agreed, since a wrong tape reads the same twice.
+
+If no pile of a style is left under suspicion, the others in its failing equations are listed, beginning with any where an error alone could explain the gaps. If gaps remain and no pile is left to list, the sheet says `NO PILE LEFT TO RECOUNT. Report any gap that remains.`
 
 If an explanation says that a ballot is in the wrong pile, look through the piles for the stray ballot, even those that are agreed. Counting again won't find it.
 
-If no pile of a style is left under suspicion, the others in its failing equations are listed, beginning with any where an error alone could explain the gaps.
+Each style shows its first five explanations, and says how many more there are. Add `--all` to see the rest.
 
-Each style shows its first five explanations, and `--all` shows the rest. Even then, a longer explanation is left out unless the notes fit it better than every shorter one, so what really happened may not be listed.
-
-For the office's ballot statement, `--totals` adds a section after the last style's, with each figure's last counts added up over all the styles:
+### Adding up all the styles
+For the office's ballot statement, `--totals` adds a section after the last style's, with each figure's last counts added up over all the styles. Here is part of it for the fuller day:
 ```text
 ALL STYLES: NOT BALANCED
   received     800  record      Ballots received
@@ -47,38 +124,24 @@ A row ends with `(recounted)` if that figure was recounted in any style. In a su
 ```
 Gaps that all go the same way get no warning.
 
-It exits with 0 if the sheet balances, 1 if it doesn't, 2 if a file or an option is wrong, and 3 if the sheet couldn't be printed in full.
-
 ## The two files
-Each line is `key: value`. Blank lines, and lines that begin with `#`, are skipped. Names, and words such as `all`, match whatever their case. The two samples below work together, and examples/ has a fuller pair. None of them is any jurisdiction's official procedure.
+Each line is `key: value`. Blank lines, and lines that begin with `#`, are skipped. Names, and words such as `all`, match whatever their case.
 
-A style's name matches as if its invisible characters hadn't been typed, in the rules' list, the counts, notes and recounts. Those are the ones that Unicode calls default ignorable, such as a zero-width space or a soft hyphen. The sheet keeps the counts' spelling. This has limits:
-- A character that the sheet prints as U+FFFD (�), such as a direction mark, is still part of the name.
-- Case follows Unicode's default rules and not Turkish ones, so `Işık` and `IŞIK` are two styles.
-- Invisible characters aren't ignored in a figure's name.
+A style's name also matches as if its invisible characters hadn't been typed, in the rules' list, the counts, notes and recounts. Those are the ones that Unicode calls default ignorable, such as a zero-width space or a soft hyphen. The sheet keeps the counts' spelling of the styles, and their order.
 
 ### Rules
-```text
-style: 101
+| A line such as | What it declares |
+|-|-|
+| `pile voted: Ballot box` | Ballots that are counted by hand |
+| `total scanned: Scanner total` | A number that's read from a record or a machine |
+| `incident jam: Scanner jammed` | The number of ballots in a style's notes of that kind |
+| `equation Voters: checkins - walkout = scanned` | Two sides that have to be equal in every style |
+| `mistake: The ballot box was overcounted` | A known mistake, which the lines below it describe |
+| `style: 101` | One of the polling place's styles |
 
-total checkins: Voters checked in
-total scanned: Scanner total
-pile voted: Ballot box
-incident walkout: Voter left with a ballot
-incident jam: Scanner jammed
+Piles, totals and incidents are the *figures*, which equations add and subtract. Declare each before it's used. Its name is one word of letters, digits and `_`, and may have combining marks after the first character. Every pile and total has to be in an equation, but an incident needn't be.
 
-equation Voters: checkins - walkout = scanned
-equation Scanner: scanned = voted
-
-mistake: A jammed ballot was scanned twice
-  too high: scanned
-  ballots: 1, 2
-  fits note: jam
-  recount: voted
-```
-The `style` lines list the polling place's styles, and can stand anywhere but inside a mistake. If there are any, the counts must have exactly those, in any order. With none, a style that's left out of the counts isn't missed.
-
-A `pile` is counted by hand, a `total` is read from a record or a machine, and an `incident` is the number of ballots in a style's notes of that kind. Declare each before it's used. Its name is one word of letters, digits and `_`, and may have combining marks after the first character. An `equation` adds and subtracts them, and has to hold in every style. Every pile and total has to be in an equation, but an incident needn't be.
+The `style` lines can stand anywhere but inside a mistake. If there are any, the counts must have exactly those styles, in any order.
 
 A `mistake` needs `too high` or `too low`, and its other lines are optional. Lists are separated by commas.
 
@@ -96,63 +159,87 @@ An office should mark every sorting mistake with `survives recount: yes`, as the
 In a `ballots` line, a comma with a digit directly before it and exactly three digits directly after it is refused, since `1,250` or `50,100` could be one number or two. Write `1250` or `1, 250`. `1,2,10` is a list.
 
 ### Counts
-```text
-place: Riverside School
+| A line such as | What it enters |
+|-|-|
+| `style: 101` | The start of a style's first counts |
+| `voted: 314` | A first count, in digits alone. Each style needs one for every pile and total |
+| `recount voted in 101: 312` | A new count of a pile, or a new reading of a total |
+| `note: 1 walkout in 101: left at 2:15 pm` | An incident from the day |
+| `place: Riverside School` | The polling place's name, which is optional and only printed |
+| `remark: The power was off at 4:05 pm.` | Anything else, which is optional and only printed |
 
-style: 101
-checkins: 312
-scanned: 312
-voted: 310
+A `note` has a number of ballots and an incident, then `in STYLE` if the style is known, and then any details after a colon. Notes of the same incident add up. A note has to name its style if the incident is in an equation, and the sheet then shows it in the working. Any other note can't close a gap, and only moves the explanations that it fits up the list.
 
-recount voted in 101: 311
-recount voted in 101: 311
+Recounts can stand anywhere, even above the first count, and follow it in the file's order. The last count is the one that's used everywhere. Its row ends with `(recounted)`, and the sheet gives the whole trail, as in `314, then 312, then 312 (agreed)`.
 
-note: 1 walkout in 101: left at 2:15 pm
-note: 1 jam
-remark: The power was off from 4:05 to 4:20 pm.
-```
-Each `style` needs every pile and total, in digits alone. A `note` has a number of ballots and an incident, then `in STYLE` if the style is known, and then any details after a colon. It has to name its style if the incident is in an equation. Any other note can't close a gap, and only moves the explanations that it fits up the list. `place` and `remark` are optional, and are only printed.
+## What's proved, and what's only tested
+A proof covers every possible input, and a test covers only those that were tried. `stet prove --thorough` checks the proofs, and `stet test --thorough --scripts` runs the tests.
 
-A `recount` is a new count of a pile, or a new reading of a total. Leave the first count as it is. Recounts can stand anywhere, and follow the first count in the file's order. The last count is the one that's used everywhere. Its row ends with `(recounted)`, and the sheet gives the whole trail:
-```text
-RECOUNTS
-  - Ballot box, style 101: 310, then 311, then 311 (agreed)
-```
-A total is never agreed, since a wrong tape reads the same twice.
+### Proved
+Of the two files:
+- The counts are the ones that you entered. If a first count is missing, repeated or not a number, there's no sheet.
+- Every recount is kept, in the file's order, and the last count is the one that's used.
+- An incident's figure is the sum of the style's notes of it.
+- If the rules list any styles, there's a sheet only if the counts have every one of them and no other.
+- Every pile and total on a sheet is in at least one equation.
 
-## Limits
-- A count, or a style's notes of one incident, can be at most 999,999,999. A sum under ALL STYLES can be larger, and is shown in full.
-- An equation has no constants, and a figure appears in it at most once.
-- Separate explanations may rely on the same note. One jam that names no style can be offered as support in several styles, though it happened in only one.
+Of the verdicts:
+- The sheet has the last counts, and each equation's "holds" or "OFF BY" line has the right gap.
+- A style's heading says BALANCED just when all its equations hold, and the result says so just when every style balances. Neither another style's surplus nor an explanation has any say in these.
+- One sheet is all that's printed. The exit code is 0 if every style balances, and 1 otherwise. If a file is refused or the output is lost, it's 2 or 3.
 
-## What's proved, and what isn't
-**Proved:**
-- **The counts are the ones that you entered.** If a first count is missing, repeated or not a number, there's no sheet. Every recount is kept, in the file's order, and the last count is the one that's used. An incident's figure is the sum of the style's notes of it.
-- **No listed style is forgotten.** If the rules list any styles, there's a sheet only if the counts have every one of them and no other.
-- **Every pile and total on a sheet is in at least one equation.**
-- **The sheet has the last counts and true verdicts.** Each equation's "holds" or "OFF BY" line has the right gap. A style's heading says BALANCED just when all its equations hold, and the result says so just when every style balances. Neither another style's surplus nor an explanation has any say in these.
-- **With `--totals`, the sums are exact.** Each figure is the sum of the styles' last counts, and each "holds" or "OFF BY" line is true of those sums. The heading says BALANCED just when every style balances. A warning follows each equation that has a surplus in one style and a shortage in another, which includes each "holds" whose equation fails in some style.
-- **Every explanation is labeled as unconfirmed.** So is each pile or record that's listed because of one, or because an error there alone could explain the gaps.
-- **No agreed pile is chosen for a recount.** Each style with gaps gets something to recount, unless every pile in its failing equations is agreed. That the sheet names the piles that were chosen is only tested.
-- **You aren't told to stop while a failing equation has a pile that isn't agreed.** If gaps remain and there's no pile to list, the sheet says NO PILE LEFT TO RECOUNT.
-- **One sheet is all that's printed, and the exit code follows it:** 0 if every style balances, and 1 otherwise. If a file is refused or the output is lost, it's 2 or 3.
-- **The check on explanations is exact.** It accepts just those that are one to three known mistakes of at least one ballot each, close every equation of every style that they name, leave no figure below zero, and have no mistake that an agreed pile rules out. A mistake that does the same to both styles is accepted only with the earlier style first.
+Of the explanations:
+- Every explanation is labeled as unconfirmed. So is each pile or record that's listed because of one, or because an error there alone could explain the gaps.
+- The check on explanations accepts just those that meet all of these conditions:
+  - They are one to three known mistakes, of at least one ballot each.
+  - They close every equation of every style that they name, and leave no figure below zero.
+  - They have no mistake that an agreed pile rules out.
+  - Any mistake that does the same to both styles has the earlier style first.
 
-**Where the proofs stop:**
+Of the piles to recount:
+- No agreed pile is chosen. Each style with gaps gets something to recount, unless every pile in its failing equations is agreed.
+- You aren't told to stop while a failing equation has a pile that isn't agreed. If gaps remain and there's no pile to list, the sheet says NO PILE LEFT TO RECOUNT.
+
+Of `--totals`:
+- Each figure is the sum of the styles' last counts, and each "holds" or "OFF BY" line is true of those sums.
+- The heading says BALANCED just when every style balances.
+- A warning follows each equation that has a surplus in one style and a shortage in another. That includes each "holds" whose equation fails in some style.
+
+### Where the proofs stop
 - They take some of the reading on trust: how a file is split into lines, which lines are recounts, how names are matched, and that every note, equation and mistake is read as it was written.
 - They show that the sheet has those counts, verdicts and labels, in order. They don't say what else is on it.
 - They don't rule out a crash, or a good file being refused.
 
-**Checked on every run:** each explanation goes through that check before it reaches the sheet. If one failed, the program would stop without printing a sheet. The runtime also lets the program read only its two files, and write to none.
+### Checked on every run
+The search for explanations isn't proved, so each one goes through the check above before it reaches the sheet. If one failed, the program would stop without printing a sheet. The runtime also lets the program read only its two files, and write to none.
 
-**Only tested:**
-- Reading the rest of the rules file, each note and the names in a recount, splitting a file into lines, matching names (tried with every invisible character), which problem a refusal names, and that a valid file is accepted.
-- The rest of the sheet: that it has no second verdict, shows every earlier count and which piles are agreed, names the right piles to recount, names a mistake only after its label, and has the right working, notes and words for each explanation. The tests read back the sheets of made-up rules and counts, and undo each printed explanation to see that it balances.
-- That `--totals` adds its section and changes nothing else on the sheet, and that the section isn't there without it. Also that section's working, its `(recounted)` marks, a warning's words, styles and number, and that there's no needless warning.
-- That the search misses no explanation that it should offer (NOTES.md says which), even where a mistake has only one way round or others are ruled out, that it repeats none, and their order. It's compared with a model that tries every combination, and has to explain days with planted mistakes.
-- Which other piles and records are listed, their order, and whether an error in one alone could explain the gaps. These are compared with a plain model.
+### Only tested
+- **The rest of the reading.** Tests cover what the proofs take on trust, the names in a recount, which problem a refusal names, and that a valid file is accepted. Names are tried with every invisible character.
+- **The rest of the sheet.** Tests check that it has no second verdict, shows every earlier count and which piles are agreed, names the piles that were chosen, names a mistake only after its label, and has the right working, notes and words for each explanation. They read back the sheets of made-up days, and undo each printed explanation to see that it balances.
+- **The rest of `--totals`.** Tests check that its section is there only with the option, that nothing else changes, and that there's no needless warning. They also check its working, its `(recounted)` marks, and a warning's words, styles and number.
+- **The search.** Tests check that it misses no explanation that it should offer (NOTES.md says which), repeats none, and puts them in order. It's compared with a model that tries every combination, and has to explain days with planted mistakes.
+- **The choice of piles and records.** Beyond what's proved above, a plain model checks which are listed, their order, and whether an error in one alone could explain the gaps.
 
-## Speed
+## Limits
+### What the input can't settle
+- A note or a recount that's pasted twice counts twice. A pasted recount can make a pile agreed.
+- A newer recount has to stand below an older one, since the file's order is all that says which came last.
+- A file that's cut short may not be noticed, and its sheet can even say BALANCED.
+- If the rules list no styles, a style that's left out of the counts isn't missed.
+
+### Explanations
+- What really happened may not be listed, even with `--all`. A longer explanation is left out unless the notes fit it better than every shorter one, so two slips can look like one.
+- Separate explanations may rely on the same note. One jam that names no style can be offered as support in several styles, though it happened in only one.
+
+### Numbers and names
+- A count, or a style's notes of one incident, can be at most 999,999,999. A sum under ALL STYLES can be larger, and is shown in full.
+- An equation has no constants, and a figure appears in it at most once.
+- A character that the sheet prints as U+FFFD (�), such as a direction mark, is still part of a style's name.
+- Case follows Unicode's default rules and not Turkish ones, so `Işık` and `IŞIK` are two styles.
+- In a figure's name, invisible characters aren't ignored, and the only digits are 0 to 9.
+- The sheet separates styles with commas, so a list of them is unclear if their names have commas too.
+
+### Speed
 With the example rules, 1,000 styles with 100 small slips take under a tenth of a second, and 3,000 styles with 200 take up to 2 seconds. Styles that balance and are in no explanation add little, even with recounts, a note in each, and rules that let ballots stray between them: a few slips among 3,000 such styles take about a tenth of a second.
 
 The slow case is a style with a great many explanations, since all are found and counted even if only five are shown. If one style could have traded ballots with any three of 100 others, that takes 2 seconds. With 300 others there are over four million explanations, which take about 50 seconds and 1.6 GB.
