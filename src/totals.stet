@@ -34,6 +34,8 @@ pub proof fn sums_hide_only_canceling_gaps(office: Rules, entered: Counts, equat
   // The gap of the sums is the sum of the gaps, since that's so of each side.
   sides_add_up(office, entered, equation.left)
   sides_add_up(office, entered, equation.right)
+
+  // So the styles' gaps add up to zero, and one that isn't zero has another against it.
   prove entered.styles.sum(style => exact_gap(equation, style.values)) == 0
 }
 
